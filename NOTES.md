@@ -1,0 +1,16 @@
+# Notes
+
+## Open questions about the spec
+- **Must the player tell the very story that the generator invented?** Taken as no. Snow can't show the order of steps that never meet, so any story that fits is accepted. Only the missing walker's ending has to be unique.
+- **What counts as evidence?** Taken as true facts beside the tracks, such as a dropped scarf or someone seen at a window.
+- **May someone walk backward over fresh snow?** Taken as no: the spec only has them step back in their own prints.
+- **May someone step backward while carrying?** Taken as yes, and it deepens the prints.
+
+## Rules that must always hold
+1. An accepted story accounts for every print, and invents none.
+2. At each crossing, the later step lies on top.
+3. Nobody jumps across the field, is carried from where they aren't, or steps back in prints that aren't their own.
+4. A story that fits the snow and the evidence is never refused.
+5. Every case can be solved, and its evidence never lies.
+6. Every accepted story leaves the missing walker in the same place, so I never have to guess.
+7. The map shows the snow that my story is checked against.
