@@ -1,0 +1,28 @@
+// A small night, worked out by hand, that the tests share.
+import ./story { Line, Step }
+import ./village { Person, Place }
+
+pub const ada = Person { villager: :ada, boot: 5, home: :inn }
+pub const bram = Person { villager: :bram, boot: 9, home: :forge }
+
+pub fn line(heel: Place, toe: Place) -> Line { Line { heel, toe } }
+
+pub fn walks(walker: Person, from: Place, to: Place, rider: Person? = none) -> Step {
+  Step { walker, from, to, rider }
+}
+
+pub fn backs(walker: Person, from: Place, to: Place, rider: Person? = none) -> Step {
+  Step { walker, from, to, gait: :backward, rider }
+}
+
+// Ada walks out to X and steps back to the Oak, and Bram carries her from there to the Mill.
+pub fn elopement() -> List<Step> {
+  [
+    walks(ada, :inn, :oak),
+    walks(ada, :oak, :x),
+    walks(bram, :forge, :well),
+    walks(bram, :well, :oak),
+    backs(ada, :x, :oak),
+    walks(bram, :oak, :mill, ada),
+  ]
+}
