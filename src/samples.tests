@@ -1,4 +1,5 @@
 // A small night, worked out by hand, that the tests share.
+import ./snow { Crossing, Snow, Stretch }
 import ./story { Line, Step }
 import ./village { Person, Place }
 
@@ -25,4 +26,17 @@ pub fn elopement() -> List<Step> {
     backs(ada, :x, :oak),
     walks(bram, :oak, :mill, ada),
   ]
+}
+
+pub fn elopement_snow() -> Snow {
+  Snow {
+    stretches: [
+      Stretch { line: line(:inn, :oak), boot: 5, depth: :shallow },
+      Stretch { line: line(:oak, :x), boot: 5, depth: :shallow },
+      Stretch { line: line(:forge, :well), boot: 9, depth: :shallow },
+      Stretch { line: line(:well, :oak), boot: 9, depth: :shallow },
+      Stretch { line: line(:oak, :mill), boot: 9, depth: :deep },
+    ],
+    crossings: [Crossing { top: line(:oak, :x), under: line(:forge, :well) }],
+  }
 }
