@@ -1,4 +1,5 @@
 // A small night, worked out by hand, that the tests share.
+import ./mystery { Mystery }
 import ./snow { Crossing, Snow, Stretch }
 import ./story { Line, Step }
 import ./village { Person, Place }
@@ -39,4 +40,8 @@ pub fn elopement_snow() -> Snow {
     ],
     crossings: [Crossing { top: line(:oak, :x), under: line(:forge, :well) }],
   }
+}
+
+pub fn elopement_mystery() -> Mystery {
+  Mystery { people: [ada, bram], missing: ada, snow: elopement_snow() }
 }

@@ -1,0 +1,48 @@
+// All that the player is told about a night.
+import ./snow { Snow }
+import ./story { Line, Step, ends_at, whereabouts }
+import ./village { Person, Place }
+
+pub data Mystery { people: List<Person>, missing: Person, snow: Snow, evidence: List<Clue> = [] }
+
+pub type Clue =
+  | crisp(Line)            // Nobody stepped back in these prints.
+  | doubled(Line)          // Somebody did.
+  | dropped(Person, Line)  // They passed along this stretch, on foot or carried.
+  | unburdened(Person)     // They carried nobody.
+  | seen(Person, Place)    // They ended the night here.
+  | absent(Person, Place)  // They didn't.
+
+pub spec fn agrees_with(story: [Step], clue: Clue) -> Bool {
+  match clue {
+    :crisp(line) => every step in story {
+      if step.line() == line { step.gait == :forward }
+    }
+    :doubled(line) => any step in story { step.line() == line and step.gait == :backward }
+    :dropped(person, line) => any step in story {
+      step.line() == line and (step.walker == person or step.rider == person)
+    }
+    :unburdened(person) => every step in story {
+      if step.walker == person { step.rider is none }
+    }
+    :seen(person, place) => ends_at(story, person, place)
+    :absent(person, place) => not ends_at(story, person, place)
+  }
+}
+
+pub fn Clue.holds(self, story: [Step]) -> Bool {
+  claim result == agrees_with(story, self)
+
+  match self {
+    :crisp(line) => not retraces(story, line)
+    :doubled(line) => retraces(story, line)
+    :dropped(person, line) => story.any(step => step.moves(person) and step.line() == line)
+    :unburdened(person) => story.all(step => step.walker != person or step.rider is none)
+    :seen(person, place) => whereabouts(story, person) == place
+    :absent(person, place) => whereabouts(story, person) != place
+  }
+}
+
+fn retraces(story: [Step], line: Line) -> Bool {
+  story.any(step => step.gait == :backward and step.line() == line)
+}
