@@ -1,0 +1,239 @@
+// Deduces where the missing walker can have ended up, by trying every way that the night could go.
+//
+// Whatever a story has yet to bring about is a debt, such as a stretch that nobody has walked. A
+// step pays some debts, and may run up others. Stories that leave the same people in the same
+// places, with the same prints to step back in and the same debts, have the same futures. So there
+// are only so many states to search, however long a story may be.
+import arrays
+import ./mystery { Clue, Mystery }
+import ./snow { Crossing, Stretch }
+import ./story { Line, Step }
+import ./village { Person, Place }
+
+// A state has room for this much, which is more than the hardest level uses.
+const max_people = 5
+const max_debts = 64
+
+// A place where the missing walker could be, and one of the shortest stories that leave them there.
+pub data Ending { place: Place, story: List<Step> }
+
+// Every ending that an accepted story can have, if it starts with `opening`. The shortest is first.
+pub fn endings(mystery: Mystery, opening: [Step] = []) -> List<Ending> {
+  rules = Rules.of(mystery)
+  start = rules.state_after(opening) else return []
+  var visits: List<Visit> = [Visit { state: start, arrival: none }]
+  var seen = Set.of([start]), found = List<Ending>(), at = 0
+  while at < visits.size {
+    state = visits[at].state
+    place = state.places[rules.missing]
+    if rules.is_finished(state) and not found.any(ending => ending.place == place) {
+      found.push(Ending { place, story: opening + steps_to(visits, at) })
+    }
+
+    for move in rules.moves {
+      if not state.allows(move) { continue }
+      next = state.after(move)
+      if seen.add(next) and rules.has_hope(next) {
+        visits.push(Visit { state: next, arrival: (at, move.step) })
+      }
+    }
+
+    at += 1
+  }
+
+  found
+}
+
+// A state, and the earlier visit and the step that first led to it.
+data Visit { state: State, arrival: (Int, Step)? }
+
+fn steps_to(visits: [Visit], end: Int) -> List<Step> {
+  var steps = List<Step>(), at = end
+  while visits[at].arrival is some((earlier, step)) {
+    steps.push(step)
+    at = earlier
+  }
+
+  steps.reversed()
+}
+
+type Debt = walk(Line) | deepen(Line) | cover(Crossing) | retrace(Line) | pass(Person, Line)
+
+fn debts_of(mystery: Mystery) -> List<Debt> {
+  var debts = List<Debt>()
+  for stretch in mystery.snow.stretches {
+    debts.push(:walk(stretch.line))
+    if stretch.depth == :deep { debts.push(:deepen(stretch.line)) }
+  }
+
+  for crossing in mystery.snow.crossings { debts.push(:cover(crossing)) }
+  for clue in mystery.evidence {
+    match clue {
+      :doubled(line) => debts.push(:retrace(line))
+      :dropped(person, line) => debts.push(:pass(person, line))
+      :crisp(_) | :unburdened(_) | :seen(_, _) | :absent(_, _) => {}
+    }
+  }
+
+  debts
+}
+
+fn Debt.is_paid_by(self, step: Step) -> Bool {
+  match self {
+    :walk(line) => step.line() == line
+    :deepen(line) => step.line() == line and step.rider is not none
+    :cover(crossing) => step.line() == crossing.top
+    :retrace(line) => step.line() == line and step.gait == :backward
+    :pass(person, line) => step.line() == line and step.moves(person)
+  }
+}
+
+fn rules_out_step(clue: Clue, step: Step) -> Bool {
+  (clue == :crisp(step.line()) and step.gait == :backward)
+    or (clue == :unburdened(step.walker) and step.rider is not none)
+}
+
+fn rules_out_shelter(clue: Clue, person: Person, place: Place) -> Bool {
+  clue == :absent(person, place) or (clue is :seen(who, house) and who == person and house != place)
+}
+
+// Every step that could have been taken in these prints.
+fn steps_along(stretch: Stretch, people: [Person]) -> List<Step> {
+  Line { heel, toe } = stretch.line
+  var steps = List<Step>()
+  for walker in people.filter(person => person.boot == stretch.boot) {
+    var riders: List<Person?> = [none]
+    for other in people {
+      if stretch.depth == :deep and other != walker { riders.push(other) }
+    }
+
+    for rider in riders {
+      steps.push(Step { walker, from: heel, to: toe, rider })
+      steps.push(Step { walker, from: toe, to: heel, gait: :backward, rider })
+    }
+  }
+
+  steps
+}
+
+// Sets of debts and of places have a bit for each.
+fn bits_where<T>(items: [T], is_member: fn(T) -> Bool) -> u64 {
+  require items.size <= max_debts
+
+  var bits: u64 = 0
+  for at, item in items {
+    if is_member(item) { bits |= 1 << at }
+  }
+
+  bits
+}
+
+fn bit(place: Place) -> u64 { 1 << Int(place) }
+
+// A person's position in the mystery's list.
+type Seat = Int where 0 <= it < max_people
+
+fn seat_of(people: [Person], person: Person) -> Seat {
+  Seat(people.find(person) else panic("a mystery lists everyone in it"))
+}
+
+data Move { step: Step, walker: Seat, rider: Seat?, stretch: u64, pays: u64, incurs: u64 }
+
+fn Move.of(step: Step, people: [Person], debts: [Debt]) -> Move {
+  Move {
+    step,
+    walker: seat_of(people, step.walker),
+    rider: step.rider.map(rider => seat_of(people, rider)),
+    stretch: bits_where(debts, debt => debt == :walk(step.line())),
+    pays: bits_where(debts, debt => debt.is_paid_by(step)),
+    incurs: bits_where(debts, debt => debt is :cover(crossing) and crossing.under == step.line()),
+  }
+}
+
+data State { places: [Place; max_people], own_prints: [u64; max_people], debts: u64 }
+
+fn State.has_footing(self, move: Move) -> Bool {
+  usable = if move.step.gait == :forward { @debts } else { @own_prints[move.walker] }
+  (usable & move.stretch) != 0
+}
+
+fn State.allows(self, move: Move) -> Bool {
+  if move.rider is some(rider) and @places[rider] != move.step.from { return false }
+  @places[move.walker] == move.step.from and @has_footing(move)
+}
+
+fn State.after(self, move: Move) -> State {
+  var next = self
+  next.places[move.walker] = move.step.to
+  if move.rider is some(rider) { next.places[rider] = move.step.to }
+  next.own_prints[move.walker] |= move.stretch
+  next.debts = (@debts & ~move.pays) | move.incurs
+  next
+}
+
+// A mystery in the search's terms. `shelters` has the places where each person may end the night.
+data Rules { start: State, moves: List<Move>, shelters: List<u64>, missing: Seat }
+
+fn Rules.of(mystery: Mystery) -> Rules {
+  require mystery.people.size <= max_people
+
+  Mystery { people, missing, snow, evidence } = mystery
+  debts = debts_of(mystery)
+  var places = [Place.x; max_people]
+  for seat, person in people { places[seat] = person.home }
+  Rules {
+    start: State { places, own_prints: [0; max_people], debts: bits_where(debts, _ => true) },
+    moves: snow.stretches
+      .flat_map(stretch => steps_along(stretch, people))
+      .filter(step => not evidence.any(clue => rules_out_step(clue, step)))
+      .map(step => Move.of(step, people, debts)),
+    shelters: people.map(person => bits_where(Place.all, place => {
+      place.has_roof and not evidence.any(clue => rules_out_shelter(clue, person, place))
+    })),
+    missing: seat_of(people, missing),
+  }
+}
+
+fn Rules.state_after(self, story: [Step]) -> State? {
+  var state = @start
+  for step in story {
+    move = try @moves.first_where(move => move.step == step and state.allows(move))
+    state = state.after(move)
+  }
+
+  state
+}
+
+fn Rules.is_finished(self, state: State) -> Bool {
+  for seat, shelters in @shelters {
+    if (shelters & bit(state.places[seat])) == 0 { return false }
+  }
+
+  state.debts == 0
+}
+
+// Whether the night could be finished if each person could be everywhere that they can reach at
+// once, and no step ran up a debt. If it couldn't even then, no real story goes on from here.
+fn Rules.has_hope(self, state: State) -> Bool {
+  var reach = arrays.map(state.places, bit), generous = state, payable: u64 = 0
+  loop {
+    before = (reach, generous.own_prints)
+    for move in @moves {
+      rider = move.rider else move.walker
+      can_meet = (reach[move.walker] & reach[rider] & bit(move.step.from)) != 0
+      if not (can_meet and generous.has_footing(move)) { continue }
+      reach[move.walker] |= bit(move.step.to)
+      reach[rider] |= bit(move.step.to)
+      generous.own_prints[move.walker] |= move.stretch
+      payable |= move.pays
+    }
+
+    if (reach, generous.own_prints) == before { break }
+  }
+
+  for seat, shelters in @shelters {
+    if (shelters & reach[seat]) == 0 { return false }
+  }
+
+  (state.debts & ~payable) == 0
+}
