@@ -11,6 +11,10 @@ pub data Crossing { top: Line, under: Line }
 
 pub data Snow { stretches: List<Stretch>, crossings: List<Crossing> }
 
+pub fn Snow.stretch_on(self, line: Line) -> Stretch? {
+  @stretches.first_where(stretch => stretch.line == line)
+}
+
 // Prints are deep if anyone was carried along them, forward or backward.
 pub fn depth_left(story: [Step], line: Line) -> Depth {
   claim (result == :deep) == any step in story { step.line() == line and step.rider is not none }

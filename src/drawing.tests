@@ -1,0 +1,60 @@
+import random
+import ./field { Junction, lay_out }
+import ./map_reader { expect_map_shows }
+import ./samples { ada, bram, elopement, line, walks }
+import ./snow { snow_left }
+
+fn crossroads(story: [story.Step]) -> Text {
+  (level, upright) = (line(:inn, :oak), line(:forge, :well))
+  field = Field {
+    sites: [
+      Site { place: :forge, cell: Cell { column: 3, row: 0 } },
+      Site { place: :inn, cell: Cell { column: 0, row: 2 } },
+      Site { place: :oak, cell: Cell { column: 5, row: 2 } },
+      Site { place: :well, cell: Cell { column: 4, row: 3 } },
+    ],
+    tracks: [
+      Track { line: level, start: Cell { column: 1, row: 2 }, paces: [:east, :east, :east, :east] },
+      Track {
+        line: upright,
+        start: Cell { column: 3, row: 0 },
+        paces: [:south, :south, :south, :east],
+      },
+    ],
+    junctions: [Junction { cell: Cell { column: 3, row: 2 }, level, upright }],
+  }
+
+  draw(field, snow_left(story, field.crossed_lines()))
+}
+
+test "the later track is unbroken, and deep prints are double" {
+  expect crossroads([walks(ada, :inn, :oak), walks(bram, :forge, :well, ada)]) == """
+                [Forge]
+                 9
+                 ║
+                 ║
+    [ Inn ]5──── ║ ────►( Oak )
+                 ║
+                 ╚═►(Well )
+    """
+}
+
+test "a track that nobody has walked is dotted" {
+  expect crossroads([walks(ada, :inn, :oak)]) == """
+                [Forge]
+                 ·
+                 ·
+                 ·
+    [ Inn ]5───────────►( Oak )
+                 ·
+                 ···(Well )
+    """
+}
+
+test "the snow can be read back from its map" (seed: Int) {
+  var rng = random.new(seed)
+  lines = elopement().filter(step => step.gait == :forward).map(step => step.line())
+  field = lay_out(lines, edit rng) else return
+  snow = snow_left(elopement(), field.crossed_lines())
+  expect_map_shows(draw(field, snow), snow)
+}
