@@ -3,8 +3,9 @@ import ./field { Junction, lay_out }
 import ./map_reader { expect_map_shows }
 import ./samples { ada, bram, elopement, line, walks }
 import ./snow { snow_left }
+import ./story { Step, lines_walked }
 
-fn crossroads(story: [story.Step]) -> Text {
+fn crossroads(story: [Step]) -> Text {
   (level, upright) = (line(:inn, :oak), line(:forge, :well))
   field = Field {
     sites: [
@@ -53,8 +54,7 @@ test "a track that nobody has walked is dotted" {
 
 test "the snow can be read back from its map" (seed: Int) {
   var rng = random.new(seed)
-  lines = elopement().filter(step => step.gait == :forward).map(step => step.line())
-  field = lay_out(lines, edit rng) else return
+  field = lay_out(lines_walked(elopement()), edit rng) else return
   snow = snow_left(elopement(), field.crossed_lines())
   expect_map_shows(draw(field, snow), snow)
 }

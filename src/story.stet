@@ -30,6 +30,10 @@ pub fn Step.line(self) -> Line {
 
 pub fn Step.moves(self, person: Person) -> Bool { @walker == person or @rider == person }
 
+pub fn lines_walked(story: [Step]) -> List<Line> {
+  story.filter(step => step.gait == :forward).map(step => step.line())
+}
+
 // Whether the last step to move this person took them to the place, or they never left it.
 pub spec fn ends_at(story: [Step], person: Person, place: Place) -> Bool {
   last = story.last() else return place == person.home
