@@ -143,6 +143,8 @@ fn pose(node: Int) -> (Cell, Heading) { (cell_at(node / 4), Heading.all[node % 4
 
 fn Ground.find_track(self, line: Line, start: Site) -> Track? {
   var search = graph.Search.new(rows * columns * 4)
+
+  // allow(slow-guard): there are only eight starts.
   search.start(start.cells().flat_map(cell => {
     Heading.all.map(heading => graph.Step { to: node(cell, heading), cost: 0 })
   }))

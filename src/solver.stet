@@ -19,11 +19,21 @@ pub data Ending { place: Place, story: List<Step> }
 
 // Every ending that an accepted story can have, if it starts with `opening`. The shortest is first.
 pub fn endings(mystery: Mystery, opening: [Step] = []) -> List<Ending> {
+  search(mystery, opening, none) else panic("a search with no limit doesn't give up")
+}
+
+// Gives up, and returns none, if finding every ending takes more than this many states.
+pub fn endings_within(mystery: Mystery, max_states: Int) -> List<Ending>? {
+  search(mystery, [], max_states)
+}
+
+fn search(mystery: Mystery, opening: [Step], max_states: Int?) -> List<Ending>? {
   rules = Rules.of(mystery)
-  start = rules.state_after(opening) else return []
+  start = rules.state_after(opening) else return List<Ending>()
   var visits: List<Visit> = [Visit { state: start, arrival: none }]
   var seen = Set.of([start]), found = List<Ending>(), at = 0
   while at < visits.size {
+    if max_states is some(limit) and visits.size > limit { return none }
     state = visits[at].state
     place = state.places[rules.missing]
     if rules.is_finished(state) and not found.any(ending => ending.place == place) {

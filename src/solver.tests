@@ -93,3 +93,10 @@ test "no story's ending is missed, and every ending found is real" {
     }
   }
 }
+
+test "a search that gives up says so, and doesn't pass off part of the answer" {
+  expect endings_within(elopement_mystery(), 3) is none
+  if endings_within(elopement_mystery(), each(0..40)) is some(found) {
+    expect found == endings(elopement_mystery())
+  }
+}

@@ -1,0 +1,115 @@
+// Makes cases: invents a night, lays out its tracks, and adds evidence until the ending is settled.
+import random { Rng }
+import ./field { Field, lay_out }
+import ./judge { accepts }
+import ./mystery { Clue, Mystery }
+import ./night { Night, Plot, invent }
+import ./snow { snow_left }
+import ./solver { endings, endings_within }
+import ./story { Step, lines_walked }
+import ./village { Place }
+
+pub table Level | fewest_stretches: Int | most_stretches: Int | most_crossings: Int {
+  easy          | 6                     | 8                   | 3
+  medium        | 9                     | 11                  | 6
+  hard          | 12                    | 14                  | 9
+}
+
+table plot_for(level: Level) -> Plot {
+  :easy   => Plot { people: 3, boots: 3, houses: 4, landmarks: 2, lifts: 1, feints: 0 }
+  :medium => Plot { people: 4, boots: 4, houses: 5, landmarks: 3, lifts: 1, feints: 1 }
+  :hard   => Plot { people: 4, boots: 3, houses: 5, landmarks: 4, lifts: 2, feints: 1 }
+}
+
+// A night that can be told in more ways than this is passed over, so that the player isn't kept
+// waiting.
+const max_states = 10_000
+
+// A level and a number always give the same case.
+pub data CaseId { level: Level, number: u32 }
+
+pub data Case { id: CaseId, field: Field, mystery: Mystery, truth: List<Step> }
+
+pub fn generate(id: CaseId) -> Case {
+  claim accepts(result.mystery, result.truth)
+
+  var rng = random.stream(id.number, Int(id.level))
+  loop {
+    case = attempt(id, edit rng) else continue
+    if not accepts(case.mystery, case.truth) { panic("a night fits its own snow and evidence") }
+    return case
+  }
+}
+
+// Returns none if this try's night wouldn't make a good puzzle, as most don't.
+fn attempt(id: CaseId, edit rng: Rng) -> Case? {
+  level = id.level
+  night = try invent(plot_for(level), edit rng)
+  Night { people, missing, story } = night
+  lines = lines_walked(story)
+  if not (level.fewest_stretches <= lines.size <= level.most_stretches) { return none }
+  if night.hiding_place() == missing.home { return none }
+  if not people.all(person => story.any(step => step.moves(person))) { return none }
+
+  field = try lay_out(lines, edit rng)
+  if not (level.most_crossings / 2 < field.junctions.size <= level.most_crossings) { return none }
+
+  snow = snow_left(story, field.crossed_lines())
+  var mystery = Mystery { people, missing, snow, evidence: [:absent(missing, missing.home)] }
+  if (try endings_within(mystery, max_states)).size == 1 { return none }  // No clue would matter.
+  settle(edit mystery, night, edit rng)
+  drop_spare_clues(edit mystery)
+  if not is_intriguing(mystery) { return none }
+  Case { id, field, mystery, truth: story }
+}
+
+// Adds true clues, each of which refutes a rival story, until no story ends anywhere else.
+fn settle(edit mystery: Mystery, night: Night, edit rng: Rng) {
+  var clues = true_clues(night)
+  rng.shuffle(edit clues)
+  loop {
+    rivals = endings(mystery).filter(ending => ending.place != night.hiding_place())
+    rival = rivals.first() else return
+
+    // Searching a house leaves the player nothing to deduce, so it's the last resort.
+    clue = clues.first_where(clue => not clue.holds(rival.story))
+    mystery.evidence.push(clue else :absent(night.missing, rival.place))
+  }
+}
+
+// Leaves out those that would give the hiding place away.
+fn true_clues(night: Night) -> List<Clue> {
+  var clues = List<Clue>()
+  for line in lines_walked(night.story) {
+    clues.extend([:crisp(line), :doubled(line)])
+    for person in night.people {
+      is_giveaway = person == night.missing and line.touches(night.hiding_place())
+      if not is_giveaway { clues.push(:dropped(person, line)) }
+    }
+  }
+
+  for person in night.people.filter(person => person != night.missing) {
+    clues.push(:unburdened(person))
+    for place in Place.all { clues.push(:seen(person, place)) }
+  }
+
+  clues.filter(clue => clue.holds(night.story))
+}
+
+// A later clue can make an earlier one needless. The first, that the walker isn't home, always
+// stays.
+fn drop_spare_clues(edit mystery: Mystery) {
+  for at in reverse 1..mystery.evidence.size {
+    clue = mystery.evidence.remove(at)
+    if endings(mystery).size > 1 { mystery.evidence.insert(at, clue) }
+  }
+}
+
+// Even the simplest story has someone step backward, and ignoring the crossings could mislead you.
+fn is_intriguing(mystery: Mystery) -> Bool {
+  [only] = endings(mystery) else panic("the evidence has settled the ending")
+  if only.story.all(step => step.gait == :forward) { return false }
+  var careless = copy mystery
+  careless.snow.crossings.clear()
+  endings_within(careless, max_states) is some(found) and found.size > 1
+}
