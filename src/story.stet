@@ -4,6 +4,10 @@ import ./village { Person, Place }
 // The ground between two places, with the way that the boots on it point.
 pub data Line { heel: Place, toe: Place }
 
+pub Line is Shown {
+  fn text(self) -> Text { "{@heel.title}→{@toe.title}" }
+}
+
 pub fn Line.touches(self, place: Place) -> Bool { @heel == place or @toe == place }
 
 pub fn Line.reversed(self) -> Line { Line { heel: @toe, toe: @heel } }

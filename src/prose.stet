@@ -1,0 +1,34 @@
+// Puts the things in a case into words.
+import unicode/wrapping
+import ./mystery { Clue }
+import ./snow { Stretch }
+
+const page_width = 78.0
+
+// Wraps the text, with `lead` before its first line and as much space before the others.
+pub fn paragraph(text: Str, lead: Str = "") -> Text {
+  lines = wrapping.at_spaces(text, page_width - F64(lead.size), part => F64(part.char_count()))
+  lead + lines.join("\n" + " ".repeat(lead.size))
+}
+
+pub fn bullets(items: [Text]) -> Text { items.map(item => paragraph(item, "  - ")).join("\n") }
+
+// As in "Ada, Bram and Cora".
+pub fn series(items: [Text]) -> Text {
+  if items.size < 2 { return items.join("") }
+  items[..items.size - 1].join(", ") + " and " + items[items.size - 1]
+}
+
+pub fn prints(stretch: Stretch) -> Text { "{stretch.depth} size {stretch.boot} prints" }
+
+pub fn clue_text(clue: Clue) -> Text {
+  match clue {
+    :crisp(line) => "The prints on {line} have crisp edges: nobody stepped back in them."
+    :doubled(line) => "The prints on {line} have doubled heels: somebody stepped back in them."
+    :dropped(person, line) => "{person}'s {person.villager.keepsake} lies halfway along {line}: "
+      + "{person} passed that way, on foot or carried."
+    :unburdened(person) => "{person} has an arm in a sling, and can't have carried anyone."
+    :seen(person, place) => "{person} was found asleep in {place} at dawn."
+    :absent(person, place) => "You have searched {place}, and {person} isn't there."
+  }
+}
