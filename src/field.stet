@@ -35,6 +35,8 @@ pub data Junction { cell: Cell, level: Line, upright: Line }
 
 pub data Field { sites: List<Site>, tracks: List<Track> = [], junctions: List<Junction> = [] }
 
+pub fn Field.places(self) -> List<Place> { @sites.map(site => site.place) }
+
 pub fn Field.crossed_lines(self) -> List<(Line, Line)> {
   @junctions.map(junction => (junction.level, junction.upright))
 }

@@ -1,7 +1,10 @@
 // A small night, worked out by hand, that the tests share.
+import random
+import ./field { lay_out }
+import ./generator { Case, CaseId }
 import ./mystery { Mystery }
-import ./snow { Crossing, Snow, Stretch }
-import ./story { Line, Step }
+import ./snow { Crossing, Snow, Stretch, snow_left }
+import ./story { Line, Step, lines_walked }
 import ./village { Person, Place }
 
 pub const ada = Person { villager: :ada, boot: 5, home: :inn }
@@ -44,4 +47,15 @@ pub fn elopement_snow() -> Snow {
 
 pub fn elopement_mystery() -> Mystery {
   Mystery { people: [ada, bram], missing: ada, snow: elopement_snow() }
+}
+
+// The elopement, on the first field that has just its one crossing.
+pub fn elopement_case() -> Case {
+  var rng = random.new(1)
+  loop {
+    field = lay_out(lines_walked(elopement()), edit rng) else continue
+    if snow_left(elopement(), field.crossed_lines()) != elopement_snow() { continue }
+    mystery = Mystery { ..elopement_mystery(), evidence: [:absent(ada, :inn)] }
+    return Case { id: CaseId { level: :easy, number: 1 }, field, mystery, truth: elopement() }
+  }
 }

@@ -1,0 +1,64 @@
+// Turns a line into a command.
+import ./generator { Case, CaseId, Level }
+import ./village { Boot, Place }
+import ./words { Mistake, read_place, split }
+
+pub type Command =
+  | help
+  | rules
+  | briefing
+  | map(Boot?)
+  | tracks
+  | look(List<Place>)
+  | open(CaseId)
+  | quit
+
+// Returns none for a blank line.
+pub fn parse(line: Str, case: Case) -> Command? {
+  typed = split(line)
+  match typed {
+    [] => none
+    ["help" | "?"] => :help
+    ["rules"] => :rules
+    ["case" | "evidence"] => :briefing
+    ["map"] => :map(none)
+    ["map", size] => :map(read_boot(size, case))
+    ["tracks"] => :tracks
+    ["look", ..] => :look(read_view(typed[1..], case))
+    ["new", ..] => :open(read_case_id(typed[1..], case.id))
+    ["quit" | "exit"] => :quit
+    else => fail Mistake { message: "I didn't follow that. Type \"help\" to see what you can say." }
+  }
+}
+
+fn read_boot(word: Str, case: Case) -> Boot {
+  wearer = case.mystery.people.first_where(person => "{person.boot}" == word)
+  wearer?.boot else fail Mistake { message: "Nobody here wears size \"{word}\"." }
+}
+
+fn read_view(typed: [Text], case: Case) -> List<Place> {
+  names = typed.filter(word => word is not "at" | "to")
+  if names.size is not 1 | 2 {
+    fail Mistake { message: "Look at one place, or name the two ends of a stretch." }
+  }
+
+  names.map(name => read_place(name, case.field.places()))
+}
+
+// With no number, it's the next case, and after the last comes the first.
+fn read_case_id(typed: [Text], current: CaseId) -> CaseId {
+  var id = CaseId { ..current, number: current.number +% 1 }
+  for word in typed {
+    if Level.from_name(word) is some(level) {
+      id.level = level
+    } else if word.to_int() is some(whole) and u32.of(whole) is some(number) {
+      id.number = number
+    } else {
+      fail Mistake {
+        message: "A case is easy, medium or hard, with a number from 0 to {u32.max_value()}.",
+      }
+    }
+  }
+
+  id
+}

@@ -1,0 +1,49 @@
+// A game in progress, which answers one line at a time.
+import ./commands { Command, parse }
+import ./drawing { draw, legend }
+import ./generator { Case, generate }
+import ./guide
+import ./prose { paragraph }
+import ./snow { Snow }
+import ./survey
+import ./village { Boot }
+
+pub type Game { case: Case, pub readonly is_over: Bool = false }
+
+pub fn Game.new(take case: Case) -> Game { Game { case } }
+
+pub fn Game.opening(self) -> Text {
+  title = "WHERE THE FOOTPRINTS END: {@case.id.level} case {@case.id.number}"
+  advice = "Type \"rules\" to learn to read the snow, and \"help\" to see what you can say."
+  "{title}\n\n{survey.briefing(@case.mystery)}\n\n{@map(none)}\n\n{advice}"
+}
+
+// Returns none for a blank line.
+pub fn Game.respond(edit self, line: Str) -> Text? {
+  @obey(try parse(line, @case)) catch mistake { paragraph(mistake.message) }
+}
+
+fn Game.obey(edit self, command: Command) -> Text {
+  match command {
+    :help => guide.help
+    :rules => guide.rules
+    :briefing => survey.briefing(@case.mystery)
+    :map(boot) => @map(boot)
+    :tracks => survey.tracks(@case.mystery.snow)
+    :look(places) => survey.look(@case.mystery.snow, places)
+    :open(id) => {
+      self = Game.new(generate(id))
+      @opening()
+    }
+    :quit => {
+      @is_over = true
+      "It begins to snow again."
+    }
+  }
+}
+
+fn Game.map(self, boot: Boot?) -> Text {
+  real = @case.mystery.snow
+  stretches = real.stretches.filter(stretch => boot is none or boot == stretch.boot)
+  "{draw(@case.field, Snow { ..real, stretches })}\n\n{legend}"
+}

@@ -1,0 +1,40 @@
+import ./map_reader { expect_map_shows }
+import ./samples { elopement_case, elopement_snow }
+
+// The reply to the last of these lines.
+fn reply(lines: [Str]) -> Text {
+  var game = Game.new(elopement_case()), last = ""
+  for line in lines { last = game.respond(line) else "" }
+  last
+}
+
+test "the map shows the case's snow, or one size of it" {
+  expect_map_shows(reply(["map"]).trim_suffix(legend), elopement_snow())
+
+  bram_only = reply(["map 9"])
+  expect bram_only.count("9") == 3 and not bram_only.contains("5") and bram_only.contains("·")
+}
+
+test "a stretch can be named in several ways" {
+  expect reply([each("look oak x", "LOOK at the Oak→X", "look x to o")])
+    == survey.look(elopement_snow(), [:oak, :x])
+}
+
+test "mistakes are explained" {
+  expect reply(["dance"]) == "I didn't follow that. Type \"help\" to see what you can say."
+  expect reply(["map 3"]) == "Nobody here wears size \"3\"."
+  expect reply(["look"]) == "Look at one place, or name the two ends of a stretch."
+  expect reply([each("new -1", "new 4294967296", "new tricky")])
+    == "A case is easy, medium or hard, with a number from 0 to 4294967295."
+  expect reply([" "]) == ""
+}
+
+test "new opens the next case, or the one that's named" {
+  expect reply(["new"]).starts_with("WHERE THE FOOTPRINTS END: easy case 2\n")
+  expect reply(["new 3 medium"]).starts_with("WHERE THE FOOTPRINTS END: medium case 3\n")
+}
+
+test "pages fit in 80 columns" {
+  page = reply([each("help", "rules", "case", "map", "tracks")])
+  expect page.lines().size > 3 and page.lines().all(line => line.char_count() <= 80)
+}

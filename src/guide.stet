@@ -1,0 +1,33 @@
+// The game's instructions.
+
+pub const help = """
+  Examine the snow
+    map                        draw the tracks
+    map 7                      draw only the size 7 tracks
+    tracks                     list every stretch, and what it lies on top of
+    look Oak / look Oak X      examine a place, or one stretch
+    case                       repeat who was where, and the evidence
+    rules                      explain how to read the snow
+  Move on
+    new / new hard 12          open another case: easy, medium or hard
+    quit
+  """
+
+pub const rules = """
+  1. Nobody went anywhere except along the tracks. A stretch of track runs from
+     one named place to the next. Nobody turned off at a crossing.
+  2. Walking forward leaves a new stretch in the walker's own boot size, so each
+     stretch was walked forward exactly once. Two people may wear the same size.
+  3. Anyone may step backward in their OWN prints, from toe to heel, along a
+     whole stretch. That leaves no new prints, and the toes point as they did.
+  4. Anyone may carry one other person from a place where they both are, forward
+     or backward. The one who is carried leaves no prints. A stretch is deep if
+     anyone was ever carried along it, and shallow if not.
+  5. At a crossing, the later step lies on top. A backward step counts too: it
+     presses the old prints in again, over whatever had crossed them.
+  6. People may wait anywhere, and go in and out of houses. By dawn, everyone is
+     in a [House].
+
+  Any story that fits the snow and the evidence is accepted. There may be several,
+  but they all leave the missing walker in the same house.
+  """

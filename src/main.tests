@@ -1,0 +1,19 @@
+// These tests run the real main on a simulated machine.
+import server/scenarios { CommandResult, run_command }
+
+test "a game opens, answers each line, and stops at quit or the end of its input" with scenarios {
+  opening = Game.new(generate(CaseId { level: :easy, number: 5 })).opening()
+  scenarios.run(main, autostart: false, () => {
+    expect run_command("--case 5") == CommandResult { stdout: "{opening}\n\n" }
+    expect run_command("--case 5", input: "\nmap 0\r\nquit\nmap\n") == CommandResult {
+      stdout: "{opening}\n\nNobody here wears size \"0\".\n\nIt begins to snow again.\n\n",
+    }
+  })
+}
+
+test "a wrong option is refused" with scenarios {
+  arguments = each("--level fiendish", "--case -1", "--case 4294967296")
+  scenarios.run(main, autostart: false, () => {
+    expect run_command(arguments) is CommandResult { exit_code: 2, stdout: "", .. }
+  })
+}

@@ -1,0 +1,29 @@
+// Reads the words that a player types.
+import printf
+import ./prose { series }
+import ./village { Place }
+
+// A line that can't be acted on, with what to tell the player.
+pub data Mistake { message: Text }
+
+// A stretch can be typed as it's printed, as in "Oak→X".
+pub fn split(line: Str) -> List<Text> {
+  plain = line.lower_ascii().trim().trim_suffix(".").replace("→", " ").replace(",", " ")
+  plain.words().map(word => printf.replace_control_chars(word)).filter(word => word != "the")
+}
+
+// Any start of a name will do for it.
+pub fn is_short_for(word: Str, title: Str) -> Bool { title.lower_ascii().starts_with(word) }
+
+pub fn read_place(word: Str, places: [Place]) -> Place {
+  if places.first_where(place => is_short_for(word, place.title)) is some(place) { return place }
+  titles = places.map(place => "{place.title}").sorted()
+  fail Mistake { message: "There's no \"{word}\" on this map. It has {series(titles)}." }
+}
+
+expect split("  Look THE Oak→X, now. ") == ["look", "oak", "x", "now"]
+expect Place.all.all(place => read_place(place.name[..1], Place.all) == place)
+
+expect read_place("mill", [:oak, :inn]) fails Mistake {
+  message: "There's no \"mill\" on this map. It has Inn and Oak.",
+}
