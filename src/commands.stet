@@ -1,5 +1,8 @@
 // Turns a line into a command.
 import ./generator { Case, CaseId, Level }
+import ./notebook { Span }
+import ./sentences
+import ./story { Step }
 import ./village { Boot, Place }
 import ./words { Mistake, read_place, split }
 
@@ -10,11 +13,17 @@ pub type Command =
   | map(Boot?)
   | tracks
   | look(List<Place>)
+  | add(List<Step>)
+  | erase(Span)
+  | move(Span, to: Size)
+  | clear
+  | undo
+  | story
   | open(CaseId)
   | quit
 
-// Returns none for a blank line.
-pub fn parse(line: Str, case: Case) -> Command? {
+// Returns none for a blank line. `story` is what the player has told so far.
+pub fn parse(line: Str, case: Case, story: [Step]) -> Command? {
   typed = split(line)
   match typed {
     [] => none
@@ -25,8 +34,18 @@ pub fn parse(line: Str, case: Case) -> Command? {
     ["map", size] => :map(read_boot(size, case))
     ["tracks"] => :tracks
     ["look", ..] => :look(read_view(typed[1..], case))
+    ["erase", steps] => :erase(read_span(steps, story))
+    ["move", steps, "before", other] =>
+      :move(read_span(steps, story), read_span(other, story).start)
+    ["move", steps, "after", other] => :move(read_span(steps, story), read_span(other, story).end)
+    ["clear"] => :clear
+    ["undo"] => :undo
+    ["story"] => :story
     ["new", ..] => :open(read_case_id(typed[1..], case.id))
     ["quit" | "exit"] => :quit
+    [_, verb, ..] if sentences.is_verb(verb) => {
+      :add(sentences.read(typed, case.mystery.people, case.field.places(), story))
+    }
     else => fail Mistake { message: "I didn't follow that. Type \"help\" to see what you can say." }
   }
 }
@@ -43,6 +62,17 @@ fn read_view(typed: [Text], case: Case) -> List<Place> {
   }
 
   names.map(name => read_place(name, case.field.places()))
+}
+
+// Reads a step's number, or a range such as "3-5".
+fn read_span(word: Str, story: [Step]) -> Span {
+  (low, high) = word.cut('-')
+  if low.to_int() is some(first) and (high else low).to_int() is some(last) {
+    if 1 <= first <= last <= story.size { return Span { start: first - 1, end: last } }
+  }
+
+  length = story.size.with_noun("step", "steps")
+  fail Mistake { message: "I can't find \"{word}\" in your story, which has {length}." }
 }
 
 // With no number, it's the next case, and after the last comes the first.

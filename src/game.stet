@@ -3,12 +3,18 @@ import ./commands { Command, parse }
 import ./drawing { draw, legend }
 import ./generator { Case, generate }
 import ./guide
+import ./notebook { Notebook }
 import ./prose { paragraph }
+import ./sentences { tell_all, tell_from }
 import ./snow { Snow }
 import ./survey
 import ./village { Boot }
 
-pub type Game { case: Case, pub readonly is_over: Bool = false }
+pub type Game {
+  case: Case,
+  notebook: Notebook = Notebook.new(),
+  pub readonly is_over: Bool = false,
+}
 
 pub fn Game.new(take case: Case) -> Game { Game { case } }
 
@@ -20,7 +26,7 @@ pub fn Game.opening(self) -> Text {
 
 // Returns none for a blank line.
 pub fn Game.respond(edit self, line: Str) -> Text? {
-  @obey(try parse(line, @case)) catch mistake { paragraph(mistake.message) }
+  @obey(try parse(line, @case, @notebook.steps)) catch mistake { paragraph(mistake.message) }
 }
 
 fn Game.obey(edit self, command: Command) -> Text {
@@ -31,6 +37,25 @@ fn Game.obey(edit self, command: Command) -> Text {
     :map(boot) => @map(boot)
     :tracks => survey.tracks(@case.mystery.snow)
     :look(places) => survey.look(@case.mystery.snow, places)
+    :add(steps) => {
+      told = @notebook.steps.size
+      @notebook.add(steps)
+      tell_from(@notebook.steps, told)
+    }
+    :erase(span) => {
+      @notebook.erase(span)
+      @story()
+    }
+    :move(span, to) => {
+      @notebook.move(span, to)
+      @story()
+    }
+    :clear => {
+      @notebook.clear()
+      @story()
+    }
+    :undo => if @notebook.undo() { @story() } else { "There's nothing to undo." }
+    :story => @story()
     :open(id) => {
       self = Game.new(generate(id))
       @opening()
@@ -40,6 +65,11 @@ fn Game.obey(edit self, command: Command) -> Text {
       "It begins to snow again."
     }
   }
+}
+
+fn Game.story(self) -> Text {
+  if @notebook.steps.is_empty() { return "Your story is empty." }
+  tell_all(@notebook.steps, @case.mystery.people)
 }
 
 fn Game.map(self, boot: Boot?) -> Text {

@@ -1,5 +1,5 @@
 import ./map_reader { expect_map_shows }
-import ./samples { elopement_case, elopement_snow }
+import ./samples { ada, bram, elopement, elopement_case, elopement_snow }
 
 // The reply to the last of these lines.
 fn reply(lines: [Str]) -> Text {
@@ -27,6 +27,20 @@ test "mistakes are explained" {
   expect reply([each("new -1", "new 4294967296", "new tricky")])
     == "A case is easy, medium or hard, with a number from 0 to 4294967295."
   expect reply([" "]) == ""
+}
+
+test "routes can be told one at a time, and then put in order" {
+  routes = ["ada walks oak x", "ada backs oak", "bram walks well oak", "bram carries ada to mill"]
+  expect reply(routes + [each("move 3 after 5", "move 4-5 before 3")])
+    == tell_all(elopement(), [ada, bram])
+  expect reply(routes + ["erase 3-6"]) == tell_all(elopement()[..2], [ada, bram])
+  expect reply(routes + ["clear", "undo"]) == reply(routes + ["story"])
+}
+
+test "only steps that exist can be revised" {
+  word = each("0", "3", "2-1", "1-3", "-1", "one")
+  expect reply(["ada walks oak x", each("erase {word}", "move 1 after {word}")])
+    == "I can't find \"{word}\" in your story, which has 2 steps."
 }
 
 test "new opens the next case, or the one that's named" {

@@ -1,0 +1,44 @@
+import ./samples { ada, backs, bram, elopement, walks }
+import ./words { split }
+
+fn steps_in(line: Str) -> List<Step> { read(split(line), [ada, bram], Place.all, []) }
+
+test "a step that's told reads back the same" (from: Place, to: Place, gait: Gait, carries: Bool) {
+  if from == to { return }
+  step = Step { walker: bram, from, to, gait, rider: if carries { ada } else { none } }
+  expect steps_in(tell(step)) == [step]
+}
+
+test "a route starts where the walker is, whether or not it says so" {
+  line = each("Ada walks to the Oak, then to X.", "ada walks inn oak x", "a w o x")
+  expect steps_in(line) == elopement()[..2]
+  expect read(split("ada backs oak"), [ada], Place.all, elopement()[..2]) == [backs(ada, :x, :oak)]
+}
+
+expect steps_in("b b b") == [backs(bram, :forge, :barn)]
+expect steps_in("Bram carries Ada to the Well backward") == [backs(bram, :forge, :well, ada)]
+
+expect steps_in(each("ada walks", "ada walks inn")) fails Mistake {
+  message: "Where does Ada go from the Inn?",
+}
+
+expect steps_in(each("bram carries", "bram walks from")) fails Mistake {
+  message: "That sentence stops short. \"help\" has examples.",
+}
+
+expect steps_in("bram carries zed to oak") fails Mistake {
+  message: "There's no \"zed\" in this case, only Ada and Bram.",
+}
+
+expect tell_all(elopement(), [ada, bram]) == """
+    1. Ada walks from the Inn to the Oak.
+    2. Ada walks from the Oak to X.
+    3. Bram walks from the Forge to the Well.
+    4. Bram walks from the Well to the Oak.
+    5. Ada steps back from X to the Oak.
+    6. Bram carries Ada from the Oak to the Mill.
+
+  Routes (> walking, < stepping back, = carried):
+    Ada:   Inn > Oak > X < Oak = Mill
+    Bram:  Forge > Well > Oak > Mill
+  """
