@@ -19,6 +19,9 @@ pub type Command =
   | clear
   | undo
   | story
+  | sketch
+  | submit
+  | solution
   | open(CaseId)
   | quit
 
@@ -41,6 +44,9 @@ pub fn parse(line: Str, case: Case, story: [Step]) -> Command? {
     ["clear"] => :clear
     ["undo"] => :undo
     ["story"] => :story
+    ["sketch"] => :sketch
+    ["submit" | "check"] => :submit
+    ["solution"] => :solution
     ["new", ..] => :open(read_case_id(typed[1..], case.id))
     ["quit" | "exit"] => :quit
     [_, verb, ..] if sentences.is_verb(verb) => {

@@ -4,9 +4,10 @@ import ./drawing { draw, legend }
 import ./generator { Case, generate }
 import ./guide
 import ./notebook { Notebook }
-import ./prose { paragraph }
+import ./prose { paragraph, series }
+import ./report
 import ./sentences { tell_all, tell_from }
-import ./snow { Snow }
+import ./snow { Snow, snow_left }
 import ./survey
 import ./village { Boot }
 
@@ -56,6 +57,9 @@ fn Game.obey(edit self, command: Command) -> Text {
     }
     :undo => if @notebook.undo() { @story() } else { "There's nothing to undo." }
     :story => @story()
+    :sketch => @sketch()
+    :submit => report.on_story(@case.mystery, @notebook.steps)
+    :solution => @solution()
     :open(id) => {
       self = Game.new(generate(id))
       @opening()
@@ -70,6 +74,23 @@ fn Game.obey(edit self, command: Command) -> Text {
 fn Game.story(self) -> Text {
   if @notebook.steps.is_empty() { return "Your story is empty." }
   tell_all(@notebook.steps, @case.mystery.people)
+}
+
+fn Game.sketch(self) -> Text {
+  left = snow_left(@notebook.steps, @case.field.crossed_lines())
+  lines = left.stretches.map(stretch => stretch.line)
+  strays = lines.filter(line => @case.mystery.snow.stretch_on(line) is none).map(line => "{line}")
+  var caption = "This is the snow that your story would leave. Nobody has walked the dotted tracks."
+  if not strays.is_empty() {
+    caption.add(" It also leaves {series(strays)}, where the map has no such track.")
+  }
+
+  "{draw(@case.field, left)}\n\n{paragraph(caption)}"
+}
+
+fn Game.solution(self) -> Text {
+  Case { mystery, truth, .. } = @case
+  "This is what happened.\n{tell_all(truth, mystery.people)}\n\n{report.discovery(mystery, truth)}"
 }
 
 fn Game.map(self, boot: Boot?) -> Text {

@@ -43,6 +43,22 @@ test "only steps that exist can be revised" {
     == "I can't find \"{word}\" in your story, which has 2 steps."
 }
 
+test "the solution's own words solve the case, and sketch its snow" {
+  steps = reply(["solution"]).lines()[1..7].map(line => "{line[5..]}")
+  typed = steps.map(step => step[..])
+  expect reply(typed + ["submit"]).starts_with("SOLVED.")
+  expect reply(typed[..5] + ["submit"]).starts_with("That would leave different snow.")
+  expect_map_shows(reply(typed + ["sketch"]), elopement_snow())
+}
+
+test "a sketch names the prints that it can't draw" {
+  expect reply(["ada walks mill", "sketch"]).contains("It also leaves Inn→Mill")
+}
+
+test "a new case starts with an empty story" {
+  expect reply(["ada walks oak", "new", "story"]) == "Your story is empty."
+}
+
 test "new opens the next case, or the one that's named" {
   expect reply(["new"]).starts_with("WHERE THE FOOTPRINTS END: easy case 2\n")
   expect reply(["new 3 medium"]).starts_with("WHERE THE FOOTPRINTS END: medium case 3\n")

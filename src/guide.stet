@@ -19,7 +19,11 @@ pub const help = """
     move 5 before 2            reorder steps (or "move 1-3 after 6")
     erase 4 / erase 4-6        remove steps
     clear / undo               start again, or take back the last change
+  Try it, as often as you like
+    sketch                     draw the snow that your story would leave
+    submit                     check that against the real snow
   Move on
+    solution                   give up, and learn what happened
     new / new hard 12          open another case: easy, medium or hard
     quit
   """

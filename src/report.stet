@@ -1,0 +1,101 @@
+// Tells the player what the judge made of their story.
+import ./judge { Verdict, fits, verdict }
+import ./mystery { Mystery }
+import ./prose { bullets, clue_text, paragraph, prints, series }
+import ./snow { Crossing, Snow, Stretch }
+import ./story { Step, lines_walked, misstep, whereabouts }
+import ./village { Place }
+
+pub fn on_story(mystery: Mystery, story: [Step]) -> Text {
+  found = verdict(mystery, story)
+  if found.is_clean() { acceptance(mystery, story) } else { refusal(mystery, story, found) }
+}
+
+fn acceptance(mystery: Mystery, story: [Step]) -> Text {
+  proved require fits(mystery, story)
+
+  "SOLVED. Your story leaves this very snow, print for print.\n\n{discovery(mystery, story)}"
+}
+
+pub fn discovery(mystery: Mystery, story: [Step]) -> Text {
+  house = whereabouts(story, mystery.missing)
+  scene = scene_in(house) else panic("an accepted story ends indoors")
+  paragraph("You knock at {house}, and there is {mystery.missing}, {scene}.")
+    + "\n\nType \"new\" for another case, or \"new medium\" or \"new hard\"."
+}
+
+table scene_in(place: Place) -> Str? {
+  :barn  => "asleep in the straw beside a lamb that was born at three"
+  :dairy => "behind the churns, with what's left of the prize cheese"
+  :forge => "sooty to the elbows, and putting the last shine on a wedding ring"
+  :hall  => "up a ladder, hanging garlands for a party that you weren't to know about"
+  :inn   => "in the back room, with a packed bag and a ticket for the morning coach"
+  :lodge => "with both feet in a basin of hot water, counting the winnings of a bet"
+  :mill  => "white with flour, and hiding from an aunt who has come to stay"
+  else   => none
+}
+
+fn refusal(mystery: Mystery, story: [Step], found: Verdict) -> Text {
+  proved require not fits(mystery, story)
+
+  // The snow that an impossible story would leave isn't worth comparing.
+  flaws = found.strangers.map(step => "Someone on {step.line()} isn't in this case.")
+    + found.impossible.map(at => "Step {at + 1}: {why_impossible(story[..at], story[at])}")
+  if not flaws.is_empty() { return "That can't have happened.\n{bullets(flaws)}" }
+
+  differences = snow_differences(mystery.snow, story, found)
+  if not differences.is_empty() {
+    return "That would leave different snow.\n{bullets(differences)}"
+  }
+
+  loose_ends = found.outdoors.map(person => {
+    "{person} is left out at {whereabouts(story, person)}, but everyone is under a roof by dawn."
+  }) + found.contradicted.map(clue_text)
+
+  "The snow matches, but the rest doesn't.\n{bullets(loose_ends)}"
+}
+
+fn why_impossible(earlier: [Step], step: Step) -> Text {
+  reason = misstep(earlier, step) else panic("the judge found this step impossible")
+  match reason {
+    :elsewhere(person) => "{person} is at {whereabouts(earlier, person)} then, not at {step.from}."
+    :carries_self => "it takes two for one to be carried."
+    :not_own_prints => "{step.walker} hasn't left prints on {step.line()} to step back in."
+    :second_line => "{step.line()} has been walked already, and that would leave a second track."
+  }
+}
+
+fn snow_differences(real: Snow, story: [Step], found: Verdict) -> List<Text> {
+  walked = lines_walked(story)
+  var differences = found.invented.map(stretch => why_invented(real, stretch))
+  for crossing in found.out_of_order {
+    if walked.has(crossing.top) { differences.push(why_out_of_order(story, crossing)) }
+  }
+
+  // These are sorted, since the snow's own order is the order that they were walked in.
+  untrodden = found.unexplained.filter(stretch => not walked.has(stretch.line))
+  names = untrodden.map(stretch => "{stretch.line}").sorted()
+  if not names.is_empty() {
+    differences.push("Nobody has made the prints on {series(names)}.")
+  }
+
+  differences
+}
+
+fn why_invented(real: Snow, left: Stretch) -> Text {
+  truth: Text = if real.stretch_on(left.line) is some(stretch) {
+    "the snow has {prints(stretch)}"
+  } else if real.stretch_on(left.line.reversed()) is not none {
+    "the prints there point the other way"
+  } else {
+    "the snow has no such track"
+  }
+
+  "Your story leaves {prints(left)} on {left.line}, but {truth}."
+}
+
+fn why_out_of_order(story: [Step], crossing: Crossing) -> Text {
+  Crossing { top, under } = crossing
+  at = story.find_last_where(step => step.line() == under) else panic("something covers the top")
+  "{top} lies on top of {under}, but your step {at + 1} treads {under} later."
+}
