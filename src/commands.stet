@@ -21,6 +21,8 @@ pub type Command =
   | story
   | sketch
   | submit
+  | hint
+  | nudge
   | solution
   | open(CaseId)
   | quit
@@ -46,6 +48,8 @@ pub fn parse(line: Str, case: Case, story: [Step]) -> Command? {
     ["story"] => :story
     ["sketch"] => :sketch
     ["submit" | "check"] => :submit
+    ["hint"] => :hint
+    ["nudge"] => :nudge
     ["solution"] => :solution
     ["new", ..] => :open(read_case_id(typed[1..], case.id))
     ["quit" | "exit"] => :quit

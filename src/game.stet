@@ -3,8 +3,9 @@ import ./commands { Command, parse }
 import ./drawing { draw, legend }
 import ./generator { Case, generate }
 import ./guide
+import ./hints
 import ./notebook { Notebook }
-import ./prose { paragraph, series }
+import ./prose { bullets, paragraph, series }
 import ./report
 import ./sentences { tell_all, tell_from }
 import ./snow { Snow, snow_left }
@@ -14,6 +15,7 @@ import ./village { Boot }
 pub type Game {
   case: Case,
   notebook: Notebook = Notebook.new(),
+  hints_given: Size = 0,
   pub readonly is_over: Bool = false,
 }
 
@@ -59,6 +61,8 @@ fn Game.obey(edit self, command: Command) -> Text {
     :story => @story()
     :sketch => @sketch()
     :submit => report.on_story(@case.mystery, @notebook.steps)
+    :hint => @hint()
+    :nudge => paragraph(hints.nudge(@case.mystery, @notebook.steps))
     :solution => @solution()
     :open(id) => {
       self = Game.new(generate(id))
@@ -86,6 +90,17 @@ fn Game.sketch(self) -> Text {
   }
 
   "{draw(@case.field, left)}\n\n{paragraph(caption)}"
+}
+
+// Repeats the earlier hints along with the new one.
+fn Game.hint(edit self) -> Text {
+  facts = hints.deductions(@case.mystery)
+  if @hints_given == facts.size {
+    return bullets(facts + ["That's every hint. Try \"nudge\"."])
+  }
+
+  @hints_given += 1
+  bullets(facts[..@hints_given])
 }
 
 fn Game.solution(self) -> Text {

@@ -1,3 +1,4 @@
+import random
 import ./map_reader { expect_map_shows }
 import ./samples { ada, bram, elopement, elopement_case, elopement_snow }
 
@@ -57,6 +58,28 @@ test "a sketch names the prints that it can't draw" {
 
 test "a new case starts with an empty story" {
   expect reply(["ada walks oak", "new", "story"]) == "Your story is empty."
+}
+
+test "hints come one at a time, until they run out" {
+  expect reply(["hint"]) == "  - Somebody must have stepped backward in the prints on Oak→X."
+  expect reply(["hint", "hint", "hint", "hint"]) == """
+      - Somebody must have stepped backward in the prints on Oak→X.
+      - Bram must have carried someone.
+      - Bram must have ended the night in the Mill.
+      - That's every hint. Try "nudge".
+    """
+}
+
+const vocabulary = "ada bram a b walks backs carries back from to oak x mill inn well 1 2 1-2 0 before after erase move undo clear look map é"
+
+test "no line breaks the game" {
+  var game = Game.new(elopement_case()), rng = random.new(1)
+  known = vocabulary.words().list()
+  for _ in 0..2000 {
+    start = rng.choice(["", "", "ada walks ", "b c a ", "move 1 "]) else ""
+    _ = game.respond(start + rng.sample(known, rng.below(4)).join(" "))
+    expect game.respond(rng.choice(["submit", "sketch", "nudge", "story"]) else "") is not none
+  }
 }
 
 test "new opens the next case, or the one that's named" {

@@ -22,7 +22,9 @@ pub const help = """
   Try it, as often as you like
     sketch                     draw the snow that your story would leave
     submit                     check that against the real snow
-  Move on
+  Get help, or move on
+    hint                       learn something that must have happened
+    nudge                      get a next step, or see where your story strays
     solution                   give up, and learn what happened
     new / new hard 12          open another case: easy, medium or hard
     quit
