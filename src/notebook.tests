@@ -14,6 +14,10 @@ expect order_after_move(6) == [0, 1, 4, 5, 2, 3]
 
 test "each change can be undone" {
   var notebook = filled()
+  notebook.add(elopement()[..1])
+  notebook.move(Span { start: 2, end: 4 }, each(1, 7))
+  expect notebook.undo() and notebook.undo() and notebook.steps == elopement()
+
   notebook.erase(Span { start: 0, end: 2 })
   notebook.clear()
   expect notebook.undo() and notebook.steps == elopement()[2..]
