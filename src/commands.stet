@@ -43,6 +43,7 @@ pub fn parse(line: Str, case: Case, story: [Step]) -> Command? {
     ["move", steps, "before", other] =>
       :move(read_span(steps, story), read_span(other, story).start)
     ["move", steps, "after", other] => :move(read_span(steps, story), read_span(other, story).end)
+    ["erase" | "move", ..] => fail Mistake { message: "Say \"erase 2\" or \"move 3-4 before 1\"." }
     ["clear"] => :clear
     ["undo"] => :undo
     ["story"] => :story

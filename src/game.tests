@@ -27,6 +27,7 @@ test "mistakes are explained" {
   expect reply(["look"]) == "Look at one place, or name the two ends of a stretch."
   expect reply([each("new -1", "new 4294967296", "new tricky")])
     == "A case is easy, medium or hard, with a number from 0 to 4294967295."
+  expect reply([each("erase", "move 3")]) == "Say \"erase 2\" or \"move 3-4 before 1\"."
   expect reply([" "]) == ""
 }
 

@@ -28,7 +28,7 @@ pub fn clue_text(clue: Clue) -> Text {
     :dropped(person, line) => "{person}'s {person.villager.keepsake} lies halfway along {line}: "
       + "{person} passed that way, on foot or carried."
     :unburdened(person) => "{person} has an arm in a sling, and can't have carried anyone."
-    :seen(person, place) => "{person} was found asleep in {place} at dawn."
+    :seen(person, place) => "{person} was seen at a window of {place} at dawn."
     :absent(person, place) => "You have searched {place}, and {person} isn't there."
   }
 }

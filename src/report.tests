@@ -59,7 +59,7 @@ test "the right snow isn't enough" {
   ) == """
     The snow matches, but the rest doesn't.
       - Bram is left out at the Oak, but everyone is under a roof by dawn.
-      - Bram was found asleep in the Mill at dawn.
+      - Bram was seen at a window of the Mill at dawn.
     """
 }
 

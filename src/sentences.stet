@@ -29,9 +29,12 @@ pub fn tell_all(story: [Step], people: [Person]) -> Text {
   "{tell_from(story, 0)}\n\nRoutes (> walking, < stepping back, = carried):\n{routes}"
 }
 
+// A gap, where a step starts somewhere that the person isn't, is shown by question marks.
 fn route(story: [Step], person: Person) -> Text {
-  var text: Text = person.home.title
+  var text: Text = person.home.title, here = person.home
   for step in story.filter(step => step.moves(person)) {
+    if step.from != here { text.add(" ?? {step.from.title}") }
+    here = step.to
     sign = if step.walker != person { "=" } else if step.gait == :forward { ">" } else { "<" }
     text.add(" {sign} {step.to.title}")
   }

@@ -42,3 +42,5 @@ expect tell_all(elopement(), [ada, bram]) == """
     Ada:   Inn > Oak > X < Oak = Mill
     Bram:  Forge > Well > Oak > Mill
   """
+
+expect route(elopement()[1..2], ada) == "Inn ?? Oak > X"
