@@ -1,6 +1,7 @@
 import random
 import ./field { Junction, lay_out }
 import ./map_reader { expect_map_shows }
+import ./night { Plot, invent }
 import ./samples { ada, bram, elopement, line, walks }
 import ./snow { snow_left }
 import ./story { Step, lines_walked }
@@ -57,4 +58,16 @@ test "the snow can be read back from its map" (seed: Int) {
   field = lay_out(lines_walked(elopement()), edit rng) else return
   snow = snow_left(elopement(), field.crossed_lines())
   expect_map_shows(draw(field, snow), snow)
+}
+
+test "so can the snow of a crowded night" {
+  plot = Plot { people: 4, boots: 3, houses: 5, landmarks: 4, lifts: 2, feints: 1 }
+  var rng = random.new(1), maps_read = 0
+  while maps_read < 100 {
+    story = invent(plot, edit rng)?.story else continue
+    field = lay_out(lines_walked(story), edit rng) else continue
+    snow = snow_left(story, field.crossed_lines())
+    expect_map_shows(draw(field, snow), snow)
+    maps_read += 1
+  }
 }
