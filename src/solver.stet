@@ -4,7 +4,6 @@
 // step pays some debts, and may run up others. Stories that leave the same people in the same
 // places, with the same prints to step back in and the same debts, have the same futures. So there
 // are only so many states to search, however long a story may be.
-import arrays
 import ./mystery { Clue, Mystery }
 import ./snow { Crossing, Stretch }
 import ./story { Line, Step }
@@ -225,7 +224,8 @@ fn Rules.is_finished(self, state: State) -> Bool {
 // Whether the night could be finished if each person could be everywhere that they can reach at
 // once, and no step ran up a debt. If it couldn't even then, no real story goes on from here.
 fn Rules.has_hope(self, state: State) -> Bool {
-  var reach = arrays.map(state.places, bit), generous = state, payable: u64 = 0
+  var reach = [u64(0); max_people], generous = state, payable: u64 = 0
+  for seat, place in state.places { reach[seat] = bit(place) }
   loop {
     before = (reach, generous.own_prints)
     for move in @moves {
