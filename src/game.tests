@@ -71,7 +71,8 @@ test "hints come one at a time, until they run out" {
     """
 }
 
-const vocabulary = "ada bram a b walks backs carries back from to oak x mill inn well 1 2 1-2 0 before after erase move undo clear look map é"
+const vocabulary = "ada bram a b walks backs carries back from to oak x mill inn well 1 2 1-2 0 "
+  + "before after erase move undo clear look map é"
 
 test "no line breaks the game" {
   var game = Game.new(elopement_case()), rng = random.new(1)

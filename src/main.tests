@@ -17,3 +17,18 @@ test "a wrong option is refused" with scenarios {
     expect run_command(arguments) is CommandResult { exit_code: 2, stdout: "", .. }
   })
 }
+
+test "the story in README.md solves case 11" with scenarios {
+  input = """
+    Finn walks to the Gate, then to X
+    Finn steps back to the Gate
+    Edith walks to the Well, then to the Barn
+    Edith carries Bram to the Forge
+    Edith walks to the Gate
+    Edith carries Finn back to the Forge
+    submit
+    """
+  scenarios.run(main, autostart: false, () => {
+    expect run_command("--case 11", input: input).stdout.contains("SOLVED.")
+  })
+}
