@@ -1,7 +1,9 @@
 import ./drawing { draw }
 import ./map_reader { expect_map_shows }
+import ./sentences { tell_from }
 import ./snow { Crossing, depth_left, leaves_crossing }
 import ./story { misstep, whereabouts }
+import ./survey { briefing }
 import ./village { Person }
 
 test "a case is settled, needs each of its clues, and is shown truly on its map" {
@@ -23,6 +25,19 @@ test "the same number gives the same case, and the next gives another" {
   case = generate(CaseId { level: :easy, number: 7 })
   expect generate(case.id) == case
   expect generate(CaseId { level: :easy, number: 8 }).mystery != case.mystery
+}
+
+const golden = embed "golden/"
+
+// Players pass case numbers on, so only the wording in these files may ever change.
+test "a case is the one that its level and number have always given" {
+  set_time_limit(120s)
+  (level, number) = each((Level.easy, 11), (Level.medium, 1), (Level.hard, 1))
+  Case { field, mystery, truth, .. } = generate(CaseId { level, number: u32(number) })
+  facts = briefing(mystery).cut_text("\n\n").1 else panic("the facts follow the scene")
+  pinned = golden.first_where(file => file.0 == "{level}-{number}.txt") else panic("it's pinned")
+  expect "{facts}\n\n{draw(field, mystery.snow)}\n\n{tell_from(truth, 0)}\n"
+    == pinned.1.utf8_lossy()
 }
 
 fn next_steps(mystery: Mystery, story: [Step]) -> List<Step> {
