@@ -1,0 +1,81 @@
+// Checks what NOTES.md and README.md say of every case, on more cases than a plain test has time
+// for.
+import /src/generator { Case, CaseId, Level, generate }
+import /src/mystery { Clue, Mystery }
+import /src/solver { endings }
+import /src/story { whereabouts }
+
+// These numbers are the documents', and not the generator's.
+data Promise { people: Int, boots: Int, fewest_stretches: Int, most_stretches: Int }
+
+table promise_of(level: Level) -> Promise {
+  :easy   => Promise { people: 3, boots: 3, fewest_stretches: 6, most_stretches: 8 }
+  :medium => Promise { people: 4, boots: 4, fewest_stretches: 9, most_stretches: 11 }
+  :hard   => Promise { people: 4, boots: 3, fewest_stretches: 12, most_stretches: 14 }
+}
+
+table cases_to_try(level: Level) -> u32 {
+  :easy   => 100
+  :medium => 30
+  :hard   => 15
+}
+
+fn broken_rules(case: Case) -> List<Str> {
+  Case { id, mystery, truth, .. } = case
+  Mystery { people, missing, snow, evidence } = mystery
+  promise = promise_of(id.level)
+  hiding_place = whereabouts(truth, missing)
+  all_crisp = snow.stretches.map(stretch => Clue.crisp(stretch.line))
+  var uncrossed = copy mystery
+  uncrossed.snow.crossings.clear()
+
+  rules: List<(Str, Bool)> = [
+    ("the count of people", people.size == promise.people),
+    ("names differ", Set.of(people.map(person => person.villager)).size == people.size),
+    ("the count of boot sizes", Set.of(people.map(person => person.boot)).size == promise.boots),
+    (
+      "the count of stretches",
+      promise.fewest_stretches <= snow.stretches.size <= promise.most_stretches,
+    ),
+    (
+      "the missing walker's prints lead to X",
+      truth.any(step => step.walker == missing and step.gait == :forward and step.to == :x),
+    ),
+    ("the first clue", evidence.first() == :absent(missing, missing.home)),
+    ("there's another clue", evidence.size >= 2),
+    ("each later clue is needed", not has_spare_clue(mystery)),
+    ("the ending is settled", endings(mystery).map(ending => ending.place) == [hiding_place]),
+    ("everyone leaves home", people.all(person => truth.any(step => step.moves(person)))),
+    ("someone is carried", snow.stretches.any(stretch => stretch.depth == :deep)),
+    (
+      "a backward step is needed",
+      endings(Mystery { ..mystery, evidence: evidence + all_crisp }).is_empty(),
+    ),
+    ("the crossings are needed", endings(uncrossed).any(ending => ending.place != hiding_place)),
+  ]
+  rules.filter(rule => not rule.1).map(rule => rule.0)
+}
+
+fn has_spare_clue(mystery: Mystery) -> Bool {
+  for at in 1..mystery.evidence.size {
+    var weaker = copy mystery
+    _ = weaker.evidence.remove(at)
+    if endings(weaker).size == 1 { return true }
+  }
+
+  false
+}
+
+fn main() -> u8 {
+  var exit_code: u8 = 0
+  for level in Level.all {
+    for number in 0..cases_to_try(level) {
+      for rule in broken_rules(generate(CaseId { level, number })) {
+        Console.print("{level} case {number} breaks a rule: {rule}")
+        exit_code = 1
+      }
+    }
+  }
+
+  exit_code
+}
