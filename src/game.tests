@@ -1,6 +1,8 @@
 import random
 import ./map_reader { expect_map_shows }
 import ./samples { ada, bram, elopement, elopement_case, elopement_snow }
+import ./sentences
+import ./story { Step }
 
 // The reply to the last of these lines.
 fn reply(lines: [Str]) -> Text {
@@ -37,6 +39,46 @@ test "routes can be told one at a time, and then put in order" {
     == tell_all(elopement(), [ada, bram])
   expect reply(routes + ["erase 3-6"]) == tell_all(elopement()[..2], [ada, bram])
   expect reply(routes + ["clear", "undo"]) == reply(routes + ["story"])
+}
+
+type Number = Int where 1 <= it <= 7
+type Edit = erase(Number, Number) | move(Number, Number, Number, is_after: Bool) | clear | undo
+
+// The line to type, and the story that it should leave. That's none if it names a missing step.
+fn modeled(change: Edit, story: [Step]) -> (Text, List<Step>?) {
+  numbers = List.filled_by(story.size, at => at + 1)
+  match change {
+    :erase(first, last) => {
+      kept =
+        numbers.filter(number => not (first <= number <= last)).map(number => story[number - 1])
+      ("erase {first}-{last}", if first <= last <= story.size { kept } else { none })
+    }
+    :move(first, last, other, is_after) => {
+      (word, rank) = if is_after { ("after", 2 * other + 1) } else { ("before", 2 * other - 1) }
+      order = numbers.sorted_by(number => if first <= number <= last { rank } else { 2 * number })
+      exists = first <= last <= story.size and other <= story.size
+      moved = order.map(number => story[number - 1])
+      ("move {first}-{last} {word} {other}", if exists { moved } else { none })
+    }
+    :clear => ("clear", List<Step>())
+    :undo => ("undo", none)
+  }
+}
+
+test "typed revisions agree with a plain list of drafts" (changes: List<Edit>) {
+  var game = Game.new(elopement_case()), drafts: List<List<Step>> = [[]]
+  for at, step in elopement() {
+    _ = game.respond(sentences.tell(step))
+    drafts.push(elopement()[..=at])
+  }
+
+  for change in changes {
+    (line, revised) = modeled(change, drafts[drafts.size - 1])
+    if change == :undo and drafts.size > 1 { _ = drafts.pop() }
+    if revised is some(story) and story != drafts.last() { drafts.push(story) }
+    _ = game.respond(line)
+    expect game.notebook.steps == drafts.last()
+  }
 }
 
 test "only steps that exist can be revised" {

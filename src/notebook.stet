@@ -8,13 +8,44 @@ pub data Span { start: Size, end: Size } where start < end
 data Revision { start: Size, added: Size, removed: List<Step> }
 
 pub type Notebook { pub readonly steps: List<Step> = [], history: List<Revision> = [] }
+  // Every revision can be taken back.
+  claim @drafts().size == @history.size
 
-pub fn Notebook.new() -> Notebook { Notebook {} }
+// The earlier versions of the story that undo goes back through, with the oldest first.
+pub spec fn Notebook.drafts(self) -> [[Step]] { drafts_before(@steps, @history) }
 
-pub fn Notebook.add(edit self, steps: [Step]) { @revise(@steps.size, @steps.size, steps) }
+spec fn drafts_before(steps: [Step], history: [Revision]) -> [[Step]] {
+  claim result.size <= history.size
+
+  Revision { start, added, removed } = history.last() else return []
+  if start + added > steps.size { return [] }
+  draft = steps[..start] + removed + steps[start + added..]
+  drafts_before(draft, history[..history.size - 1]) + [draft]
+}
+
+// The story as it was is now the latest draft, unless nothing has changed.
+pub spec fn Notebook.remembers(self, before: Notebook) -> Bool {
+  @drafts()
+    == if @steps == before.steps { before.drafts() } else { before.drafts() + [before.steps] }
+}
+
+pub fn Notebook.new() -> Notebook {
+  claim result.steps.is_empty() and result.drafts().size == 0
+
+  Notebook {}
+}
+
+pub fn Notebook.add(edit self, steps: [Step]) {
+  claim @steps == old @steps + steps
+  claim @remembers(old self)
+
+  @revise(@steps.size, @steps.size, steps)
+}
 
 pub fn Notebook.erase(edit self, span: Span) {
   require span.end <= @steps.size
+  claim @steps == (old @steps)[..span.start] + (old @steps)[span.end..]
+  claim @remembers(old self)
 
   @revise(span.start, span.end, [])
 }
@@ -23,6 +54,8 @@ pub fn Notebook.erase(edit self, span: Span) {
 pub fn Notebook.move(edit self, span: Span, to: Size) {
   require span.end <= @steps.size, to <= @steps.size
   claim is_permutation(@steps, old @steps)
+  claim @steps == moved(old @steps, span, to)
+  claim @remembers(old self)
 
   Span { start, end } = span
   if to < start {
@@ -32,21 +65,42 @@ pub fn Notebook.move(edit self, span: Span, to: Size) {
   }
 }
 
-pub fn Notebook.clear(edit self) { @revise(0, @steps.size, []) }
+// Lifts the span out, and puts it back after those of the other steps that came before `to`.
+pub spec fn moved(steps: [Step], span: Span, to: Size) -> [Step] {
+  require span.end <= steps.size, to <= steps.size
+
+  others = steps[..span.start] + steps[span.end..]
+  earlier = min(to, span.start) + max(to - span.end, 0)
+  others[..earlier] + steps[span.start..span.end] + others[earlier..]
+}
+
+pub fn Notebook.clear(edit self) {
+  claim @steps.is_empty()
+  claim @remembers(old self)
+
+  @revise(0, @steps.size, [])
+}
 
 // Returns false if there's no change left to undo.
 pub fn Notebook.undo(edit self) -> Bool {
+  claim result == ((old self).drafts().size > 0)
+  claim if result { @drafts() + [@steps] == (old self).drafts() } else { self == old self }
+
   Revision { start, added, removed } = @history.pop() else return false
-  @splice(start, start + added, removed)
+  @steps = spliced(@steps, start, start + added, removed)
   true
 }
 
 fn Notebook.revise(edit self, start: Size, end: Size, steps: [Step]) {
+  require start <= end <= @steps.size
+  claim @steps == (old @steps)[..start] + steps + (old @steps)[end..]
+  claim @remembers(old self)
+
   if steps == @steps[start..end] { return }
   @history.push(Revision { start, added: steps.size, removed: @steps[start..end] })
-  @splice(start, end, steps)
+  @steps = spliced(@steps, start, end, steps)
 }
 
-fn Notebook.splice(edit self, start: Size, end: Size, steps: [Step]) {
-  @steps = @steps[..start] + steps + @steps[end..]
+fn spliced(story: [Step], start: Size, end: Size, steps: [Step]) -> List<Step> {
+  story[..start] + steps + story[end..]
 }
