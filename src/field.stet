@@ -1,7 +1,8 @@
 // Lays places and tracks out on a grid, which decides where the tracks cross.
 import graph
 import random { Rng }
-import ./story { Line }
+import ./snow { Crossing, Snow, is_trodden_later, snow_left }
+import ./story { Line, Step }
 import ./village { Place }
 
 // This many cells fit in an 80-column terminal when they're drawn.
@@ -31,7 +32,38 @@ fn Site.cells(self) -> [Cell; 2] { [@cell, @cell.toward(:east)] }
 // A track starts in a cell of its line's heel, and its last pace ends in a cell of the toe.
 pub data Track { line: Line, start: Cell, paces: List<Heading> }
 
+spec fn Track.reaches(self, cell: Cell, paces_taken: Int) -> Bool {
+  0 <= paces_taken <= @paces.size
+    and cell.column == @start.column + @paces[..paces_taken].sum(heading => heading.across)
+    and cell.row == @start.row + @paces[..paces_taken].sum(heading => heading.down)
+}
+
+// Whether the track goes through this cell, on its way between its two places.
+spec fn Track.goes_through(self, cell: Cell) -> Bool {
+  any paces_taken in 1..@paces.size { @reaches(cell, paces_taken) }
+}
+
+fn Track.passes(self, cell: Cell) -> Bool {
+  claim result == @goes_through(cell)
+
+  var here = @start
+  for at in 1..@paces.size {
+    invariant @paces.size == 0 or @reaches(here, at - 1)
+    invariant every earlier in 1..at { not @reaches(cell, earlier) }
+
+    here = here.toward(@paces[at - 1])
+    prove @reaches(here, at)
+    if here == cell { return true }
+  }
+
+  false
+}
+
 pub data Junction { cell: Cell, level: Line, upright: Line }
+
+pub fn Junction.joins(self, one: Line, other: Line) -> Bool {
+  (@level == one and @upright == other) or (@level == other and @upright == one)
+}
 
 pub data Field { sites: List<Site>, tracks: List<Track> = [], junctions: List<Junction> = [] }
 
@@ -41,20 +73,163 @@ pub fn Field.crossed_lines(self) -> List<(Line, Line)> {
   @junctions.map(junction => (junction.level, junction.upright))
 }
 
+// Whether the tracks of two different lines both go through this cell.
+pub spec fn meet_at(tracks: [Track], one: Line, other: Line, cell: Cell) -> Bool {
+  one != other and lies_on(tracks, one, cell) and lies_on(tracks, other, cell)
+}
+
+spec fn lies_on(tracks: [Track], line: Line, cell: Cell) -> Bool {
+  any track in tracks { track.line == line and track.goes_through(cell) }
+}
+
+pub spec fn Field.has_crossing(self, one: Line, other: Line) -> Bool {
+  any cell: Cell { meet_at(@tracks, one, other, cell) }
+}
+
+// There's a junction wherever two tracks meet and nowhere else, and no two tracks meet twice.
+pub spec fn Field.lists_its_junctions(self) -> Bool {
+  are_real(@junctions, @tracks) and are_complete(@junctions, @tracks) and are_untangled(@junctions)
+}
+
+spec fn are_real(junctions: [Junction], tracks: [Track]) -> Bool {
+  every junction in junctions {
+    meet_at(tracks, junction.level, junction.upright, junction.cell)
+  }
+}
+
+spec fn are_complete(junctions: [Junction], tracks: [Track]) -> Bool {
+  every one: Line {
+    every other: Line {
+      every cell: Cell {
+        if meet_at(tracks, one, other, cell) { is_listed(junctions, one, other, cell) }
+      }
+    }
+  }
+}
+
+spec fn is_listed(junctions: [Junction], one: Line, other: Line, cell: Cell) -> Bool {
+  any junction in junctions { junction.cell == cell and junction.joins(one, other) }
+}
+
+spec fn are_untangled(junctions: [Junction]) -> Bool {
+  every i, junction in junctions {
+    every j in 0..i { not junctions[j].joins(junction.level, junction.upright) }
+  }
+}
+
+// The snow that a story leaves on this field.
+pub fn Field.snow_after(self, story: [Step]) -> Snow {
+  claim if @lists_its_junctions() { @has_crossings_of(result, story) }
+
+  snow_left(story, @crossed_lines())
+}
+
+// The snow lists each crossing of two tracks once, with the one that was trodden later on top, and
+// lists nothing else.
+pub spec fn Field.has_crossings_of(self, snow: Snow, story: [Step]) -> Bool {
+  snow.crossings.all_distinct(crossing => crossing) and every crossing: Crossing {
+    snow.crossings.has(crossing)
+      == (@has_crossing(crossing.top, crossing.under)
+        and is_trodden_later(story, crossing.top, crossing.under))
+  }
+}
+
 // Returns none if this try left no room for some place or track, or tangled two tracks twice.
 pub fn lay_out(lines: [Line], edit rng: Rng) -> Field? {
+  claim if result is some(field) { field.lists_its_junctions() }
+  claim if result is some(field) { is_permutation(field.tracks.map(track => track.line), lines) }
+
   var field = Field { sites: try choose_sites(lines, edit rng) }
   var ground = Ground.around(field.sites)
-  for line in lines.sorted_by(line => span(field.sites, line)) {
+  shortest_first = lines.sorted_by(line => span(field.sites, line))
+  for at, line in shortest_first {
+    invariant field.lists_its_junctions()
+    invariant field.tracks.map(track => track.line) == shortest_first[..at]
+
     track = try ground.find_track(line, site_of(field.sites, line.heel))
-    junctions = ground.tread(track)
-    others = junctions.map(found => if found.level == line { found.upright } else { found.level })
-    if Set.of(others).size < others.size { return none }
-    field.junctions.extend(junctions)
-    field.tracks.push(track)
+    ground.tread(track)
+    field.add(track)
+    if is_tangled(field.junctions) { return none }
   }
 
   field
+}
+
+fn Field.add(edit self, track: Track) {
+  proved require are_real(@junctions, @tracks) and are_complete(@junctions, @tracks)
+  claim are_real(@junctions, @tracks) and are_complete(@junctions, @tracks)
+  claim @tracks == old @tracks + [track]
+
+  @junctions.extend(junctions_along(track, @tracks))
+  @tracks.push(track)
+}
+
+fn junctions_along(track: Track, others: [Track]) -> List<Junction> {
+  claim every junction in result { is_between(junction, track, others) }
+  claim every cell: Cell {
+    if track.goes_through(cell) { lists_all_at(result, track.line, others, cell) }
+  }
+
+  var junctions = List<Junction>(), cell = track.start
+  for at in 1..track.paces.size {
+    invariant track.paces.size == 0 or track.reaches(cell, at - 1)
+    invariant every junction in junctions { is_between(junction, track, others) }
+    invariant every earlier in 1..at {
+      every passed: Cell {
+        if track.reaches(passed, earlier) { lists_all_at(junctions, track.line, others, passed) }
+      }
+    }
+
+    heading = track.paces[at - 1]
+    cell = cell.toward(heading)
+    prove track.reaches(cell, at)
+    junctions.extend(junctions_at(cell, heading, track.line, others))
+  }
+
+  junctions
+}
+
+fn junctions_at(cell: Cell, heading: Heading, line: Line, others: [Track]) -> List<Junction> {
+  claim every junction in result {
+    junction.cell == cell and any other in others {
+      other.line != line and other.goes_through(cell) and junction.joins(line, other.line)
+    }
+  }
+
+  claim lists_all_at(result, line, others, cell)
+
+  others.filter(other => other.line != line and other.passes(cell)).map(other => {
+    (level, upright) = if heading.is_level() { (line, other.line) } else { (other.line, line) }
+    Junction { cell, level, upright }
+  })
+}
+
+spec fn is_between(junction: Junction, track: Track, others: [Track]) -> Bool {
+  track.goes_through(junction.cell) and any other in others {
+    other.line != track.line
+      and other.goes_through(junction.cell)
+      and junction.joins(track.line, other.line)
+  }
+}
+
+spec fn lists_all_at(junctions: [Junction], line: Line, others: [Track], cell: Cell) -> Bool {
+  every other in others {
+    if other.line != line and other.goes_through(cell) {
+      is_listed(junctions, line, other.line, cell)
+    }
+  }
+}
+
+fn is_tangled(junctions: [Junction]) -> Bool {
+  claim result == not are_untangled(junctions)
+
+  for at, junction in junctions {
+    if junctions[..at].any(earlier => earlier.joins(junction.level, junction.upright)) {
+      return true
+    }
+  }
+
+  false
 }
 
 // The tightest of a few scatterings, since tracks that all cross the whole field are hard to
@@ -108,7 +283,7 @@ fn Cell.is_on_field(self) -> Bool { 0 <= @column < columns and 0 <= @row < rows 
 
 // What a cell holds. Tracks cross only at right angles and away from doorsteps, so that a crossing
 // can't be misread.
-type Patch = open | doorstep | site(Place) | straight(Line, is_level: Bool) | full
+type Patch = open | doorstep | site(Place) | straight(is_level: Bool) | full
 
 type Ground { patches: List<Patch> }
 
@@ -131,7 +306,7 @@ fn Patch.cost(self, heading: Heading, goal: Place) -> u32? {
     :open => 2
     :doorstep => 9
     :site(place) if place == goal => 0
-    :straight(_, is_level) if is_level != heading.is_level() => 2
+    :straight(is_level) if is_level != heading.is_level() => 2
     else => none
   }
 }
@@ -144,6 +319,8 @@ fn node(cell: Cell, heading: Heading) -> Int { cell.index() * 4 + Int(heading) }
 fn pose(node: Int) -> (Cell, Heading) { (cell_at(node / 4), Heading.all[node % 4]) }
 
 fn Ground.find_track(self, line: Line, start: Site) -> Track? {
+  claim if result is some(track) { track.line == line }
+
   var search = graph.Search.new(rows * columns * 4)
 
   // allow(slow-guard): there are only eight starts.
@@ -162,7 +339,7 @@ fn Ground.find_track(self, line: Line, start: Site) -> Track? {
 
     for onward in Heading.all {
       next = cell.toward(onward)
-      if not next.is_on_field() or (patch is :straight(_, _) and onward != heading) { continue }
+      if not next.is_on_field() or (patch is :straight(_) and onward != heading) { continue }
       cost = @patches[next.index()].cost(onward, line.toe) else continue
       turn = if onward == heading { 0 } else { turn_cost }
       _ = search.relax(graph.Step { to: node(next, onward), cost: cost + turn })
@@ -172,21 +349,14 @@ fn Ground.find_track(self, line: Line, start: Site) -> Track? {
   none
 }
 
-// Marks the track's cells as used, and returns where it crosses earlier tracks.
-fn Ground.tread(edit self, track: Track) -> List<Junction> {
-  var junctions = List<Junction>(), cell = track.start
+// Marks the track's cells as used.
+fn Ground.tread(edit self, track: Track) {
+  var cell = track.start
   for at in 1..track.paces.size {
     heading = track.paces[at - 1]
     cell = cell.toward(heading)
     edit patch = @patches[cell.index()]
-    if patch is :straight(other, is_level) {
-      (level, upright) = if is_level { (other, track.line) } else { (track.line, other) }
-      junctions.push(Junction { cell, level, upright })
-    }
-
     can_be_crossed = patch == :open and track.paces[at] == heading
-    patch = if can_be_crossed { :straight(track.line, heading.is_level()) } else { :full }
+    patch = if can_be_crossed { :straight(heading.is_level()) } else { :full }
   }
-
-  junctions
 }

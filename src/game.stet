@@ -8,7 +8,7 @@ import ./notebook { Notebook }
 import ./prose { bullets, paragraph, series }
 import ./report
 import ./sentences { tell_all, tell_from }
-import ./snow { Snow, snow_left }
+import ./snow { Snow }
 import ./survey
 import ./village { Boot }
 
@@ -81,7 +81,7 @@ fn Game.story(self) -> Text {
 }
 
 fn Game.sketch(self) -> Text {
-  left = snow_left(@notebook.steps, @case.field.crossed_lines())
+  left = @case.field.snow_after(@notebook.steps)
   lines = left.stretches.map(stretch => stretch.line)
   strays = lines.filter(line => @case.mystery.snow.stretch_on(line) is none).map(line => "{line}")
   var caption = "This is the snow that your story would leave. Nobody has walked the dotted tracks."

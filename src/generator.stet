@@ -4,9 +4,9 @@ import ./field { Field, lay_out }
 import ./judge { accepts }
 import ./mystery { Clue, Mystery }
 import ./night { Night, Plot, invent }
-import ./snow { snow_left }
+import ./snow { Crossing, is_trodden_later, one_is_trodden_later }
 import ./solver { endings, endings_within }
-import ./story { Step, lines_walked }
+import ./story { Line, Step, lines_walked }
 import ./village { Place }
 
 pub table Level | fewest_stretches: Int | most_stretches: Int | most_crossings: Int {
@@ -30,8 +30,38 @@ pub data CaseId { level: Level, number: u32 }
 
 pub data Case { id: CaseId, field: Field, mystery: Mystery, truth: List<Step> }
 
+// The field has a track for each line that was walked, and the snow has each of their crossings.
+pub spec fn Case.is_laid_out_truly(self) -> Bool {
+  is_permutation(@field.tracks.map(track => track.line), lines_walked(@truth))
+    and @field.lists_its_junctions()
+    and @field.has_crossings_of(@mystery.snow, @truth)
+}
+
+// What would spoil the game: a crossing on the field that the judge overlooks, or asks for both
+// ways up. Every accepted story treads the two tracks in the order that they were really trodden.
+pub proof fn no_crossing_is_overlooked(case: Case, story: [Step], one: Line, other: Line) {
+  require case.is_laid_out_truly(),
+    case.field.has_crossing(one, other),
+    accepts(case.mystery, story)
+  claim is_trodden_later(story, one, other) == is_trodden_later(case.truth, one, other)
+  claim case.mystery.snow.crossings.has(Crossing { top: one, under: other })
+    != case.mystery.snow.crossings.has(Crossing { top: other, under: one })
+
+  prove one != other and case.field.has_crossing(other, one)
+  prove case.field.tracks.map(track => track.line).has(one)
+  prove lines_walked(case.truth).has(one)
+
+  one_is_trodden_later(story, one, other)
+  one_is_trodden_later(case.truth, one, other)
+  prove case.mystery.snow.crossings.has(Crossing { top: one, under: other })
+    == is_trodden_later(case.truth, one, other)
+  prove case.mystery.snow.crossings.has(Crossing { top: other, under: one })
+    == is_trodden_later(case.truth, other, one)
+}
+
 pub fn generate(id: CaseId) -> Case {
   claim accepts(result.mystery, result.truth)
+  claim result.is_laid_out_truly()
 
   var rng = random.stream(id.number, Int(id.level))
   loop {
@@ -43,6 +73,8 @@ pub fn generate(id: CaseId) -> Case {
 
 // Returns none if this try's night wouldn't make a good puzzle, as most don't.
 fn attempt(id: CaseId, edit rng: Rng) -> Case? {
+  claim if result is some(case) { case.is_laid_out_truly() }
+
   level = id.level
   night = try invent(plot_for(level), edit rng)
   Night { people, missing, story } = night
@@ -54,7 +86,7 @@ fn attempt(id: CaseId, edit rng: Rng) -> Case? {
   field = try lay_out(lines, edit rng)
   if not (level.most_crossings / 2 < field.junctions.size <= level.most_crossings) { return none }
 
-  snow = snow_left(story, field.crossed_lines())
+  snow = field.snow_after(story)
   var mystery = Mystery { people, missing, snow, evidence: [:absent(missing, missing.home)] }
   if (try endings_within(mystery, max_states)).size == 1 { return none }  // No clue would matter.
   settle(edit mystery, night, edit rng)

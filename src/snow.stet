@@ -38,6 +38,19 @@ pub spec fn is_trodden_later(story: [Step], top: Line, under: Line) -> Bool {
   }
 }
 
+// Two lines never tie, unless neither was trodden.
+pub proof fn one_is_trodden_later(story: [Step], one: Line, other: Line) {
+  require one != other
+  claim not (is_trodden_later(story, one, other) and is_trodden_later(story, other, one))
+  claim if any step in story { step.line() == one } {
+    is_trodden_later(story, one, other) or is_trodden_later(story, other, one)
+  }
+
+  if story.find_last_where(step => step.line() == one or step.line() == other) is some(at) {
+    prove every j in at + 1..story.size { story[j].line() != one and story[j].line() != other }
+  }
+}
+
 // Stepping back in prints presses them in again, so it brings them to the top.
 pub fn leaves_crossing(story: [Step], crossing: Crossing) -> Bool {
   claim result == is_trodden_later(story, crossing.top, crossing.under)
@@ -48,11 +61,34 @@ pub fn leaves_crossing(story: [Step], crossing: Crossing) -> Bool {
 
 // The snow that a story leaves on a field where these pairs of lines cross.
 pub fn snow_left(story: [Step], crossed: [(Line, Line)]) -> Snow {
+  claim every crossing: Crossing {
+    result.crossings.has(crossing)
+      == (is_among(crossed, crossing) and is_trodden_later(story, crossing.top, crossing.under))
+  }
+
+  claim if has_no_repeat(crossed) { result.crossings.all_distinct(crossing => crossing) }
+
   var crossings = List<Crossing>()
-  for (a, b) in crossed {
+  for at, (a, b) in crossed {
+    invariant every crossing: Crossing {
+      crossings.has(crossing)
+        == (is_among(crossed[..at], crossing)
+          and is_trodden_later(story, crossing.top, crossing.under))
+    }
+
+    invariant if has_no_repeat(crossed) { crossings.all_distinct(crossing => crossing) }
+
     either_way = [Crossing { top: a, under: b }, Crossing { top: b, under: a }]
     crossings.extend(either_way.filter(crossing => leaves_crossing(story, crossing)))
   }
 
   Snow { stretches: stretches_left(story), crossings }
+}
+
+pub spec fn is_among(crossed: [(Line, Line)], crossing: Crossing) -> Bool {
+  crossed.has((crossing.top, crossing.under)) or crossed.has((crossing.under, crossing.top))
+}
+
+pub spec fn has_no_repeat(crossed: [(Line, Line)]) -> Bool {
+  every at, (a, b) in crossed { not is_among(crossed[..at], Crossing { top: a, under: b }) }
 }
