@@ -4,6 +4,8 @@
 // step pays some debts, and may run up others. Stories that leave the same people in the same
 // places, with the same prints to step back in and the same debts, have the same futures. So there
 // are only so many states to search, however long a story may be.
+part proofs/pruning, proofs/exploring
+
 import ./mystery { Clue, Mystery }
 import ./snow { Crossing, Stretch }
 import ./story { Line, Step }
@@ -29,36 +31,90 @@ pub fn endings_within(mystery: Mystery, max_states: Int) -> List<Ending>? {
 fn search(mystery: Mystery, opening: [Step], max_states: Int?) -> List<Ending>? {
   rules = Rules.of(mystery)
   start = rules.state_after(opening) else return List<Ending>()
-  var visits: List<Visit> = [Visit { state: start, arrival: none }]
+  rules.explore(start, opening, max_states)
+}
+
+fn Rules.explore(self, start: State, opening: [Step], max_states: Int?) -> List<Ending>? {
+  claim if result is some(found) and @is_orderly() and @reached(opening) == start {
+    @are_reached(found, opening) and @misses_none(found, opening)
+  }
+
+  claim if result is some(found) { found.all_distinct(ending => ending.place) }
+
+  spec is_sound = @is_orderly() and @reached(opening) == start
+  var visits: List<Visit> = [Visit { state: start, arrival: none, story: proof_only(opening) }]
   var seen = Set.of([start]), found = List<Ending>(), at = 0
   while at < visits.size {
+    invariant 0 <= at <= visits.size and visits.size > 0 and visits[0].state == start
+    invariant are_linked(visits, opening)
+    invariant if is_sound { @are_true(visits) and @are_reached(found, opening) }
+    invariant @accounts_for(seen, visits)
+    invariant every done in 0..at { @is_dealt_with(visits[done].state, seen, found) }
+    invariant found.all_distinct(ending => ending.place)
+
     if max_states is some(limit) and visits.size > limit { return none }
     state = visits[at].state
-    place = state.places[rules.missing]
-    if rules.is_finished(state) and not found.any(ending => ending.place == place) {
-      found.push(Ending { place, story: opening + steps_to(visits, at) })
+    place = state.places[@missing]
+    if @is_finished(state) and not found.any(ending => ending.place == place) {
+      found.push(Ending { place, story: opening + steps_to(visits, at, proof_only(opening)) })
     }
 
-    for move in rules.moves {
-      if not state.allows(move) { continue }
-      next = state.after(move)
-      if seen.add(next) and rules.has_hope(next) {
-        visits.push(Visit { state: next, arrival: (at, move.step) })
-      }
-    }
-
+    @branch(at, edit visits, edit seen, proof_only(opening))
     at += 1
   }
 
+  proof if is_sound { nothing_is_missed(self, opening, visits, seen, found) }
   found
 }
 
-// A state, and the earlier visit and the step that first led to it.
-data Visit { state: State, arrival: (Int, Step)? }
+// Tries each move from the visit at this position.
+fn Rules.branch(
+  self,
+  at: Size,
+  edit visits: List<Visit>,
+  edit seen: Set<State>,
+  opening: ProofOnly<List<Step>>,
+) {
+  proved require at < visits.size, are_linked(visits, opening), @accounts_for(seen, visits)
+  claim (old visits).is_prefix_of(visits) and every state in old seen { seen.has(state) }
+  claim are_linked(visits, opening) and @accounts_for(seen, visits)
+  claim if @is_orderly() and @are_true(old visits) { @are_true(visits) }
+  claim every move in @moves {
+    if visits[at].state.allows(move) { seen.has(visits[at].state.after(move)) }
+  }
 
-fn steps_to(visits: [Visit], end: Int) -> List<Step> {
+  Visit { state, story, .. } = visits[at]
+  for tried, move in @moves {
+    invariant (old visits).is_prefix_of(visits) and every known in old seen { seen.has(known) }
+    invariant are_linked(visits, opening) and @accounts_for(seen, visits)
+    invariant if @is_orderly() and @are_true(old visits) { @are_true(visits) }
+    invariant every done in @moves[..tried] {
+      if state.allows(done) { seen.has(state.after(done)) }
+    }
+
+    if not state.allows(move) { continue }
+    next = state.after(move)
+    if seen.add(next) and @has_hope(next) {
+      visits.push(Visit {
+        state: next,
+        arrival: (at, move.step),
+        story: proof_only(story + [move.step]),
+      })
+    }
+  }
+}
+
+// A state, and the earlier visit and the step that first led to it.
+data Visit { state: State, arrival: (Int, Step)?, story: ProofOnly<List<Step>> }
+
+fn steps_to(visits: [Visit], end: Int, opening: ProofOnly<List<Step>>) -> List<Step> {
+  proved require 0 <= end < visits.size, are_linked(visits, opening)
+  claim opening + result == visits[end].story
+
   var steps = List<Step>(), at = end
   while visits[at].arrival is some((earlier, step)) {
+    invariant 0 <= at < visits.size and visits[at].story + steps.reversed() == visits[end].story
+
     steps.push(step)
     at = earlier
   }
@@ -137,7 +193,11 @@ fn bits_where<T>(items: [T], is_member: fn(T) -> Bool) -> u64 {
   bits
 }
 
-fn bit(place: Place) -> u64 { 1 << Int(place) }
+fn bit(place: Place) -> u64 {
+  claim every k in 0..64 { has_bit(result, k) == (k == Int(place)) }
+
+  1 << Int(place)
+}
 
 // A person's position in the mystery's list.
 type Seat = Int where 0 <= it < max_people
@@ -204,9 +264,15 @@ fn Rules.of(mystery: Mystery) -> Rules {
 }
 
 fn Rules.state_after(self, story: [Step]) -> State? {
+  claim result == @reached(story)
+
   var state = @start
-  for step in story {
-    move = try @moves.first_where(move => move.step == step and state.allows(move))
+  for at, step in story {
+    invariant @reached(story[..at]) == state
+
+    proof reaches_each_start(self, story, at + 1)
+    move = try @moves.first_where(move => move.step == step)
+    if not state.allows(move) { return none }
     state = state.after(move)
   }
 
@@ -214,6 +280,8 @@ fn Rules.state_after(self, story: [Step]) -> State? {
 }
 
 fn Rules.is_finished(self, state: State) -> Bool {
+  claim result == @is_goal(state)
+
   for seat, shelters in @shelters {
     if (shelters & bit(state.places[seat])) == 0 { return false }
   }
@@ -221,29 +289,63 @@ fn Rules.is_finished(self, state: State) -> Bool {
   state.debts == 0
 }
 
-// Whether the night could be finished if each person could be everywhere that they can reach at
-// once, and no step ran up a debt. If it couldn't even then, no real story goes on from here.
-fn Rules.has_hope(self, state: State) -> Bool {
-  var reach = [u64(0); max_people], generous = state, payable: u64 = 0
-  for seat, place in state.places { reach[seat] = bit(place) }
+// All that could come about if each person could be everywhere that they can reach at once, and no
+// step ran up a debt. `generous` has the debts as they were, and all the prints that could be made.
+data Outlook { reach: [u64; max_people], generous: State, payable: u64 }
+
+fn Outlook.allows(self, move: Move) -> Bool {
+  rider = move.rider else move.walker
+  (@reach[move.walker] & @reach[rider] & bit(move.step.from)) != 0 and @generous.has_footing(move)
+}
+
+fn Outlook.widen(edit self, move: Move) {
+  claim @includes(old self) and @has_effects_of(move)
+
+  @reach[move.walker] |= bit(move.step.to)
+  @reach[move.rider else move.walker] |= bit(move.step.to)
+  @generous.own_prints[move.walker] |= move.stretch
+  @payable |= move.pays
+}
+
+fn Rules.outlook(self, state: State) -> Outlook {
+  claim result.covers(state, @moves) and result.is_closed(@moves)
+
+  var outlook = Outlook { reach: [0; max_people], generous: state, payable: 0 }
+  for seat, place in state.places {
+    invariant outlook.generous == state and outlook.payable == 0
+    invariant every done in 0..seat { has_bit(outlook.reach[done], Int(state.places[done])) }
+
+    outlook.reach[seat] = bit(place)
+  }
+
   loop {
-    before = (reach, generous.own_prints)
-    for move in @moves {
-      rider = move.rider else move.walker
-      can_meet = (reach[move.walker] & reach[rider] & bit(move.step.from)) != 0
-      if not (can_meet and generous.has_footing(move)) { continue }
-      reach[move.walker] |= bit(move.step.to)
-      reach[rider] |= bit(move.step.to)
-      generous.own_prints[move.walker] |= move.stretch
-      payable |= move.pays
+    invariant outlook.covers(state, @moves)
+
+    before = outlook
+    for at, move in @moves {
+      invariant outlook.includes(before)
+      invariant every done in @moves[..at] {
+        if before.allows(done) { outlook.has_effects_of(done) }
+      }
+
+      proof wider_allows_more(outlook, before, move)
+      if outlook.allows(move) { outlook.widen(move) }
     }
 
-    if (reach, generous.own_prints) == before { break }
+    if (outlook.reach, outlook.generous.own_prints) == (before.reach, before.generous.own_prints) {
+      return outlook
+    }
   }
+}
 
+// If the night couldn't be finished even with that outlook, no real story goes on from here.
+fn Rules.has_hope(self, state: State) -> Bool {
+  claim result or @is_hopeless(state)
+
+  outlook = @outlook(state)
   for seat, shelters in @shelters {
-    if (shelters & reach[seat]) == 0 { return false }
+    if (shelters & outlook.reach[seat]) == 0 { return false }
   }
 
-  (state.debts & ~payable) == 0
+  (state.debts & ~outlook.payable) == 0
 }
