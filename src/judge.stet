@@ -84,11 +84,11 @@ spec fn keeps_to_the_cast(people: [Person], story: [Step]) -> Bool {
   }
 }
 
-spec fn is_possible(story: [Step]) -> Bool {
+pub spec fn is_possible(story: [Step]) -> Bool {
   every at in 0..story.size { can_follow(story[..at], story[at]) }
 }
 
-spec fn makes(story: [Step], step: Step, stretch: Stretch) -> Bool {
+pub spec fn makes(story: [Step], step: Step, stretch: Stretch) -> Bool {
   step.gait == :forward
     and step.line() == stretch.line
     and step.walker.boot == stretch.boot

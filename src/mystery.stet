@@ -5,6 +5,26 @@ import ./village { Person, Place }
 
 pub data Mystery { people: List<Person>, missing: Person, snow: Snow, evidence: List<Clue> = [] }
 
+// No person or line of prints is listed twice, and every sighting is of someone in the case.
+pub fn Mystery.is_well_formed(self) -> Bool {
+  claim result
+    == (@people.all_distinct(person => person)
+      and @snow.stretches.all_distinct(stretch => stretch.line)
+      and @sights_no_stranger())
+
+  lines = @snow.stretches.map(stretch => stretch.line)
+  Set.of(@people).size == @people.size
+    and Set.of(lines).size == lines.size
+    and @sights_no_stranger()
+}
+
+pub fn Mystery.sights_no_stranger(self) -> Bool {
+  @evidence.all(clue => match clue {
+    :seen(person, _) | :absent(person, _) => @people.has(person)
+    :crisp(_) | :doubled(_) | :dropped(_, _) | :unburdened(_) => true
+  })
+}
+
 pub type Clue =
   | crisp(Line)            // Nobody stepped back in these prints.
   | doubled(Line)          // Somebody did.

@@ -1,4 +1,5 @@
-import ./samples { ada, bram, elopement, line }
+import ./samples { ada, bram, elopement, elopement_mystery, line }
+import ./snow { Stretch }
 
 test "true clues hold" {
   clue: Clue = each(
@@ -23,4 +24,15 @@ test "false clues don't" {
     :absent(ada, :mill),
   )
   expect not clue.holds(elopement())
+}
+
+test "a mystery can't repeat a person or a line, or sight a stranger" {
+  mystery = Mystery { ..elopement_mystery(), evidence: [:seen(bram, :mill)] }
+  expect mystery.is_well_formed()
+  expect not Mystery { ..mystery, people: [ada, bram, ada] }.is_well_formed()
+  expect not Mystery { ..mystery, people: [ada] }.is_well_formed()
+
+  var walked_twice = copy mystery
+  walked_twice.snow.stretches.push(Stretch { line: line(:inn, :oak), boot: 9, depth: :shallow })
+  expect not walked_twice.is_well_formed()
 }

@@ -4,11 +4,13 @@
 // step pays some debts, and may run up others. Stories that leave the same people in the same
 // places, with the same prints to step back in and the same debts, have the same futures. So there
 // are only so many states to search, however long a story may be.
-part proofs/pruning, proofs/exploring
+part proofs/pruning, proofs/exploring, proofs/encoding, proofs/settling
 
-import ./mystery { Clue, Mystery }
-import ./snow { Crossing, Stretch }
-import ./story { Line, Step }
+import lemmas
+import ./judge { fits, is_possible, makes }
+import ./mystery { Clue, Mystery, agrees_with }
+import ./snow { Crossing, Depth, Stretch, is_trodden_later }
+import ./story { Line, Step, can_follow, ends_at }
 import ./village { Person, Place }
 
 // A state has room for this much, which is more than the hardest level uses.
@@ -18,20 +20,58 @@ const max_debts = 64
 // A place where the missing walker could be, and one of the shortest stories that leave them there.
 pub data Ending { place: Place, story: List<Step> }
 
+// Each of these is an accepted story that starts with `opening`, and where it leaves the missing
+// walker.
+pub spec fn are_real(found: [Ending], mystery: Mystery, opening: [Step]) -> Bool {
+  every ending in found {
+    opening.is_prefix_of(ending.story)
+      and fits(mystery, ending.story)
+      and ends_at(ending.story, mystery.missing, ending.place)
+  }
+}
+
+// Every accepted story that starts with `opening`, however long, ends in one of these places.
+pub spec fn are_all(found: [Ending], mystery: Mystery, opening: [Step]) -> Bool {
+  every story: List<Step> {
+    if opening.is_prefix_of(story) and fits(mystery, story) {
+      any ending in found { ends_at(story, mystery.missing, ending.place) }
+    }
+  }
+}
+
 // Every ending that an accepted story can have, if it starts with `opening`. The shortest is first.
 pub fn endings(mystery: Mystery, opening: [Step] = []) -> List<Ending> {
+  claim are_real(result, mystery, opening) and are_all(result, mystery, opening)
+  claim result.all_distinct(ending => ending.place)
+
   search(mystery, opening, none) else panic("a search with no limit doesn't give up")
 }
 
 // Gives up, and returns none, if finding every ending takes more than this many states.
 pub fn endings_within(mystery: Mystery, max_states: Int) -> List<Ending>? {
+  claim if result is some(found) { are_real(found, mystery, []) and are_all(found, mystery, []) }
+  claim if result is some(found) { found.all_distinct(ending => ending.place) }
+
   search(mystery, [], max_states)
 }
 
 fn search(mystery: Mystery, opening: [Step], max_states: Int?) -> List<Ending>? {
+  claim if result is some(found) {
+    are_real(found, mystery, opening) and are_all(found, mystery, opening)
+  }
+
+  claim if result is some(found) { found.all_distinct(ending => ending.place) }
+
   rules = Rules.of(mystery)
-  start = rules.state_after(opening) else return List<Ending>()
-  rules.explore(start, opening, max_states)
+  proof moves_are_orderly(rules, mystery)
+  start = rules.state_after(opening) else {
+    proof dead_end_has_no_ending(rules, mystery, opening)
+    return List<Ending>()
+  }
+
+  found = try rules.explore(start, opening, max_states)
+  proof finishes_are_endings(rules, mystery, opening, found)
+  found
 }
 
 fn Rules.explore(self, start: State, opening: [Step], max_states: Int?) -> List<Ending>? {
@@ -125,6 +165,8 @@ fn steps_to(visits: [Visit], end: Int, opening: ProofOnly<List<Step>>) -> List<S
 type Debt = walk(Line) | deepen(Line) | cover(Crossing) | retrace(Line) | pass(Person, Line)
 
 fn debts_of(mystery: Mystery) -> List<Debt> {
+  claim every debt: Debt { result.has(debt) == debt.arises_from(mystery) }
+
   var debts = List<Debt>()
   for stretch in mystery.snow.stretches {
     debts.push(:walk(stretch.line))
@@ -164,29 +206,66 @@ fn rules_out_shelter(clue: Clue, person: Person, place: Place) -> Bool {
 
 // Every step that could have been taken in these prints.
 fn steps_along(stretch: Stretch, people: [Person]) -> List<Step> {
+  claim every step: Step { result.has(step) == could_tread(step, stretch, people) }
+
+  walkers = people.filter(person => person.boot == stretch.boot)
+  walkers.flat_map(walker => steps_by(walker, stretch, people))
+}
+
+fn steps_by(walker: Person, stretch: Stretch, people: [Person]) -> List<Step> {
+  claim every step: Step {
+    result.has(step)
+      == (step.walker == walker
+        and step.line() == stretch.line
+        and could_ride(step, stretch, people))
+  }
+
   Line { heel, toe } = stretch.line
+  riders = riders_for(walker, stretch.depth, people)
   var steps = List<Step>()
-  for walker in people.filter(person => person.boot == stretch.boot) {
-    var riders: List<Person?> = [none]
-    for other in people {
-      if stretch.depth == :deep and other != walker { riders.push(other) }
+  for at, rider in riders {
+    invariant every step: Step {
+      steps.has(step)
+        == (step.walker == walker and step.line() == stretch.line and riders[..at].has(step.rider))
     }
 
-    for rider in riders {
-      steps.push(Step { walker, from: heel, to: toe, rider })
-      steps.push(Step { walker, from: toe, to: heel, gait: :backward, rider })
-    }
+    steps.push(Step { walker, from: heel, to: toe, rider })
+    steps.push(Step { walker, from: toe, to: heel, gait: :backward, rider })
   }
 
   steps
 }
 
+fn riders_for(walker: Person, depth: Depth, people: [Person]) -> List<Person?> {
+  claim result.has(none)
+  claim every person: Person {
+    result.has(person) == (depth == :deep and person != walker and people.has(person))
+  }
+
+  var riders: List<Person?> = [none]
+  for at, other in people {
+    invariant riders.has(none)
+    invariant every person: Person {
+      riders.has(person) == (depth == :deep and person != walker and people[..at].has(person))
+    }
+
+    if depth == :deep and other != walker { riders.push(other) }
+  }
+
+  riders
+}
+
 // Sets of debts and of places have a bit for each.
 fn bits_where<T>(items: [T], is_member: fn(T) -> Bool) -> u64 {
   require items.size <= max_debts
+  claim every k in 0..64 {
+    has_bit(result, k) == (k < items.size and is_member(items[k]))
+  }
 
   var bits: u64 = 0
   for at, item in items {
+    invariant every k in 0..64 { has_bit(bits, k) == (k < at and is_member(items[k])) }
+
     if is_member(item) { bits |= 1 << at }
   }
 
@@ -209,6 +288,8 @@ fn seat_of(people: [Person], person: Person) -> Seat {
 data Move { step: Step, walker: Seat, rider: Seat?, stretch: u64, pays: u64, incurs: u64 }
 
 fn Move.of(step: Step, people: [Person], debts: [Debt]) -> Move {
+  claim result.step == step and result.is_encoded(people, debts)
+
   Move {
     step,
     walker: seat_of(people, step.walker),
@@ -217,6 +298,20 @@ fn Move.of(step: Step, people: [Person], debts: [Debt]) -> Move {
     pays: bits_where(debts, debt => debt.is_paid_by(step)),
     incurs: bits_where(debts, debt => debt is :cover(crossing) and crossing.under == step.line()),
   }
+}
+
+fn moves_of(mystery: Mystery, debts: [Debt]) -> List<Move> {
+  claim are_moves_of(result, mystery, debts)
+
+  Mystery { people, snow, evidence, .. } = mystery
+  steps = snow.stretches.flat_map(stretch => steps_along(stretch, people))
+  prove every step: Step {
+    steps.has(step) == any stretch in snow.stretches { could_tread(step, stretch, people) }
+  }
+
+  candidates = steps.filter(step => not evidence.any(clue => rules_out_step(clue, step)))
+  prove every step: Step { candidates.has(step) == is_candidate(step, mystery) }
+  candidates.map(step => Move.of(step, people, debts))
 }
 
 data State { places: [Place; max_people], own_prints: [u64; max_people], debts: u64 }
@@ -241,25 +336,30 @@ fn State.after(self, move: Move) -> State {
 }
 
 // A mystery in the search's terms. `shelters` has the places where each person may end the night.
-data Rules { start: State, moves: List<Move>, shelters: List<u64>, missing: Seat }
+data Rules {
+  start: State,
+  moves: List<Move>,
+  shelters: List<u64>,
+  missing: Seat,
+  debts: ProofOnly<List<Debt>>,
+}
 
 fn Rules.of(mystery: Mystery) -> Rules {
-  require mystery.people.size <= max_people
+  require mystery.people.size <= max_people, mystery.is_well_formed()
+  claim result.encodes(mystery)
 
-  Mystery { people, missing, snow, evidence } = mystery
+  Mystery { people, missing, evidence, .. } = mystery
   debts = debts_of(mystery)
   var places = [Place.x; max_people]
   for seat, person in people { places[seat] = person.home }
   Rules {
     start: State { places, own_prints: [0; max_people], debts: bits_where(debts, _ => true) },
-    moves: snow.stretches
-      .flat_map(stretch => steps_along(stretch, people))
-      .filter(step => not evidence.any(clue => rules_out_step(clue, step)))
-      .map(step => Move.of(step, people, debts)),
+    moves: moves_of(mystery, debts),
     shelters: people.map(person => bits_where(Place.all, place => {
       place.has_roof and not evidence.any(clue => rules_out_shelter(clue, person, place))
     })),
     missing: seat_of(people, missing),
+    debts: proof_only(debts),
   }
 }
 
