@@ -1,12 +1,12 @@
 // Makes cases: invents a night, lays out its tracks, and adds evidence until the ending is settled.
 import random { Rng }
 import ./field { Field, lay_out }
-import ./judge { accepts }
+import ./judge { accepts, fits }
 import ./mystery { Clue, Mystery }
 import ./night { Night, Plot, invent }
 import ./snow { Crossing, is_trodden_later, one_is_trodden_later }
-import ./solver { endings, endings_within }
-import ./story { Line, Step, lines_walked }
+import ./solver { Ending, are_all, endings, endings_within }
+import ./story { Line, Step, ends_at, lines_walked, whereabouts }
 import ./village { Place }
 
 pub table Level | fewest_stretches: Int | most_stretches: Int | most_crossings: Int {
@@ -59,9 +59,29 @@ pub proof fn no_crossing_is_overlooked(case: Case, story: [Step], one: Line, oth
     == is_trodden_later(case.truth, other, one)
 }
 
+// Every accepted story, however long, leaves the missing walker where the true one does.
+pub spec fn Case.is_settled(self) -> Bool {
+  every story: List<Step> {
+    if fits(@mystery, story) {
+      whereabouts(story, @mystery.missing) == whereabouts(@truth, @mystery.missing)
+    }
+  }
+}
+
+spec fn always_ends_at(mystery: Mystery, place: Place) -> Bool {
+  every story: List<Step> {
+    if fits(mystery, story) { ends_at(story, mystery.missing, place) }
+  }
+}
+
+spec fn has_one_ending(mystery: Mystery) -> Bool {
+  any place: Place { always_ends_at(mystery, place) }
+}
+
 pub fn generate(id: CaseId) -> Case {
   claim accepts(result.mystery, result.truth)
   claim result.is_laid_out_truly()
+  claim result.is_settled()
 
   var rng = random.stream(id.number, Int(id.level))
   loop {
@@ -73,7 +93,7 @@ pub fn generate(id: CaseId) -> Case {
 
 // Returns none if this try's night wouldn't make a good puzzle, as most don't.
 fn attempt(id: CaseId, edit rng: Rng) -> Case? {
-  claim if result is some(case) { case.is_laid_out_truly() }
+  claim if result is some(case) { case.is_laid_out_truly() and has_one_ending(case.mystery) }
 
   level = id.level
   night = try invent(plot_for(level), edit rng)
@@ -97,11 +117,16 @@ fn attempt(id: CaseId, edit rng: Rng) -> Case? {
 
 // Adds true clues, each of which refutes a rival story, until no story ends anywhere else.
 fn settle(edit mystery: Mystery, night: Night, edit rng: Rng) {
+  claim has_one_ending(mystery)
+
   var clues = true_clues(night)
   rng.shuffle(edit clues)
   loop {
     rivals = endings(mystery).filter(ending => ending.place != night.hiding_place())
-    rival = rivals.first() else return
+    rival = rivals.first() else {
+      prove always_ends_at(mystery, night.hiding_place())
+      return
+    }
 
     // Searching a house leaves the player nothing to deduce, so it's the last resort.
     clue = clues.first_where(clue => not clue.holds(rival.story))
@@ -131,10 +156,28 @@ fn true_clues(night: Night) -> List<Clue> {
 // A later clue can make an earlier one needless. The first, that the walker isn't home, always
 // stays.
 fn drop_spare_clues(edit mystery: Mystery) {
+  claim if has_one_ending(old mystery) { has_one_ending(mystery) }
+
   for at in reverse 1..mystery.evidence.size {
+    invariant if has_one_ending(old mystery) { has_one_ending(mystery) }
+
+    spec before = mystery
     clue = mystery.evidence.remove(at)
-    if endings(mystery).size > 1 { mystery.evidence.insert(at, clue) }
+    found = endings(mystery)
+    if found.size > 1 {
+      mystery.evidence.insert(at, clue)
+      prove mystery == before
+    } else {
+      proof one_ending_at_most(mystery, found)
+    }
   }
+}
+
+proof fn one_ending_at_most(mystery: Mystery, found: [Ending]) {
+  require are_all(found, mystery, []), found.size <= 1
+  claim has_one_ending(mystery)
+
+  prove always_ends_at(mystery, found.first()?.place else :x)
 }
 
 // Even the simplest story has someone step backward, and ignoring the crossings could mislead you.
