@@ -5,7 +5,7 @@ import ./judge { accepts, fits }
 import ./mystery { Clue, Mystery }
 import ./night { Night, Plot, invent }
 import ./snow { Crossing, is_trodden_later, one_is_trodden_later }
-import ./solver { Ending, are_all, endings, endings_within }
+import ./solver { Ending, are_all, are_real, endings, endings_within }
 import ./story { Line, Step, ends_at, lines_walked, whereabouts }
 import ./village { Place }
 
@@ -78,10 +78,28 @@ spec fn has_one_ending(mystery: Mystery) -> Bool {
   any place: Place { always_ends_at(mystery, place) }
 }
 
+pub spec fn needs_backward_step(mystery: Mystery) -> Bool {
+  every story: List<Step> {
+    if fits(mystery, story) {
+      any step in story { step.gait == :backward }
+    }
+  }
+}
+
+// Two stories that end in different places would fit, if it weren't for the crossings.
+pub spec fn needs_crossings(mystery: Mystery) -> Bool {
+  any one: Ending {
+    any other: Ending {
+      one.place != other.place and are_real([one, other], mystery.without_crossings(), [])
+    }
+  }
+}
+
 pub fn generate(id: CaseId) -> Case {
   claim accepts(result.mystery, result.truth)
   claim result.is_laid_out_truly()
   claim result.is_settled()
+  claim needs_backward_step(result.mystery) and needs_crossings(result.mystery)
 
   var rng = random.stream(id.number, Int(id.level))
   loop {
@@ -94,6 +112,9 @@ pub fn generate(id: CaseId) -> Case {
 // Returns none if this try's night wouldn't make a good puzzle, as most don't.
 fn attempt(id: CaseId, edit rng: Rng) -> Case? {
   claim if result is some(case) { case.is_laid_out_truly() and has_one_ending(case.mystery) }
+  claim if result is some(case) {
+    needs_backward_step(case.mystery) and needs_crossings(case.mystery)
+  }
 
   level = id.level
   night = try invent(plot_for(level), edit rng)
@@ -180,11 +201,23 @@ proof fn one_ending_at_most(mystery: Mystery, found: [Ending]) {
   prove always_ends_at(mystery, found.first()?.place else :x)
 }
 
-// Even the simplest story has someone step backward, and ignoring the crossings could mislead you.
+// No story gets by without a backward step, and ignoring the crossings could mislead you.
 fn is_intriguing(mystery: Mystery) -> Bool {
-  [only] = endings(mystery) else panic("the evidence has settled the ending")
-  if only.story.all(step => step.gait == :forward) { return false }
-  var careless = copy mystery
-  careless.snow.crossings.clear()
-  endings_within(careless, max_states) is some(found) and found.size > 1
+  claim if result { needs_backward_step(mystery) and needs_crossings(mystery) }
+
+  all_crisp = mystery.snow.stretches.map(stretch => Clue.crisp(stretch.line))
+  forward_only = Mystery { ..mystery, evidence: mystery.evidence + all_crisp }
+  if not endings(forward_only).is_empty() { return false }
+  prove every story: List<Step> {
+    if fits(mystery, story) and every step in story { step.gait == :forward } {
+      fits(forward_only, story)
+    }
+  }
+
+  found = endings_within(mystery.without_crossings(), max_states) else return false
+  prove if found.size > 1 {
+    are_real([found[0], found[1]], mystery.without_crossings(), [])
+  }
+
+  found.size > 1
 }

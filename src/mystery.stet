@@ -25,6 +25,10 @@ pub fn Mystery.sights_no_stranger(self) -> Bool {
   })
 }
 
+pub fn Mystery.without_crossings(self) -> Mystery {
+  Mystery { ..self, snow: Snow { ..@snow, crossings: [] } }
+}
+
 pub type Clue =
   | crisp(Line)            // Nobody stepped back in these prints.
   | doubled(Line)          // Somebody did.
