@@ -1,4 +1,6 @@
-import ./samples { ada, backs, elopement, elopement_case }
+import ./generator { Case, CaseId, Level, generate }
+import ./samples { ada, backs, elopement, elopement_case, line, walks }
+import ./snow { snow_left }
 
 // Bram can't have stepped back home, since that would have put his prints on top of Ada's.
 expect deductions(elopement_case().mystery) == [
@@ -15,4 +17,40 @@ test "a nudge continues a sound story, and finds where another goes wrong" {
   expect nudge(mystery, story) == "Your story is complete. Type \"submit\"."
   expect nudge(mystery, story[..2] + [backs(ada, :x, :oak)] + story[2..4])
     .starts_with("Your story goes astray at step 3.")
+}
+
+test "a hint is true of what happened, and never says where the missing walker is" {
+  set_time_limit(120s)
+  Case { mystery, truth, .. } = generate(CaseId { level: each(Level.all), number: each(2, 3) })
+  var true_sentences = List<Text>()
+  for step in truth {
+    if step.rider is not none {
+      true_sentences.push("{step.walker} must have carried someone.")
+    }
+
+    if step.gait == :backward {
+      true_sentences.push("Somebody must have stepped backward in the prints on {step.line()}.")
+    }
+  }
+
+  for person in mystery.people.filter(person => person != mystery.missing) {
+    true_sentences.push("{person} must have ended the night in {whereabouts(truth, person)}.")
+  }
+
+  hints = deductions(mystery)
+  expect not hints.is_empty() and hints.all(hint => true_sentences.has(hint))
+}
+
+// Both start at the Inn in the same boots, so either could have carried the other to the Mill.
+fn twins(evidence: List<Clue>) -> Mystery {
+  snow = snow_left([walks(cora, :inn, :mill, ada)], [])
+  Mystery { people: [ada, cora], missing: ada, snow, evidence: evidence + [:absent(ada, :inn)] }
+}
+
+const cora = Person { ..ada, villager: :cora }
+
+test "a hint doesn't guess between people who wear the same size" {
+  expect deductions(twins([])) == []
+  expect deductions(twins([:unburdened(ada), :crisp(line(:inn, :mill))]))
+    == ["Cora must have carried someone.", "Cora must have ended the night in the Mill."]
 }
