@@ -1,5 +1,5 @@
 // Help for a player who is stuck. It's deduced from what they've been told, and not from the truth.
-import ./judge { fits }
+import ./judge { accepts, fits }
 import ./mystery { Clue, Mystery }
 import ./sentences { tell }
 import ./solver { endings }
@@ -78,18 +78,43 @@ fn must_hold(fact: Fact, mystery: Mystery) -> Bool {
   endings(supposed).is_empty()
 }
 
+// Whether some accepted story starts with these steps.
+spec fn can_be_finished(mystery: Mystery, opening: [Step]) -> Bool {
+  any story: List<Step> { opening.is_prefix_of(story) and fits(mystery, story) }
+}
+
 fn completion(mystery: Mystery, opening: [Step]) -> List<Step>? {
+  claim (result is not none) == can_be_finished(mystery, opening)
+  claim if result is some(story) { opening.is_prefix_of(story) and fits(mystery, story) }
+
   endings(mystery, opening).first()?.story
 }
 
+type Advice = submit | go_on(Step) | astray(at: Int)
+
 // A step that could come next, or else the first one from which the story can't be saved.
-pub fn nudge(mystery: Mystery, story: [Step]) -> Text {
-  if completion(mystery, story) is some(whole) {
-    next = whole.get(story.size) else return "Your story is complete. Type \"submit\"."
-    return "Nothing is wrong so far. This could come next: {tell(next)}"
+fn advice(mystery: Mystery, story: [Step]) -> Advice {
+  claim (result == :submit) == fits(mystery, story)
+  claim if result is :go_on(step) { can_be_finished(mystery, story + [step]) }
+  claim if result is :astray(at) and can_be_finished(mystery, []) {
+    0 <= at < story.size
+      and can_be_finished(mystery, story[..at])
+      and not can_be_finished(mystery, story[..=at])
+      and not can_be_finished(mystery, story)
   }
 
-  lengths = List.filled_by(story.size, at => at + 1)
-  sound = lengths.partition_point(length => completion(mystery, story[..length]) is not none)
-  "Your story goes astray at step {sound + 1}. This can't come there: {tell(story[sound])}"
+  if completion(mystery, story) is some(whole) {
+    return if accepts(mystery, story) { :submit } else { :go_on(whole[story.size]) }
+  }
+
+  :astray(story.size.partition_point(at => completion(mystery, story[..=at]) is not none))
+}
+
+pub fn nudge(mystery: Mystery, story: [Step]) -> Text {
+  match advice(mystery, story) {
+    :submit => "Your story is complete. Type \"submit\"."
+    :go_on(step) => "Nothing is wrong so far. This could come next: {tell(step)}"
+    :astray(at) =>
+      "Your story goes astray at step {at + 1}. This can't come there: {tell(story[at])}"
+  }
 }

@@ -1,6 +1,8 @@
 import ./generator { Case, CaseId, Level, generate }
 import ./samples { ada, backs, elopement, elopement_case, line, walks }
+import ./sentences { read }
 import ./snow { snow_left }
+import ./words { split }
 
 // Bram can't have stepped back home, since that would have put his prints on top of Ada's.
 expect deductions(elopement_case().mystery) == [
@@ -53,4 +55,20 @@ test "a hint doesn't guess between people who wear the same size" {
   expect deductions(twins([])) == []
   expect deductions(twins([:unburdened(ada), :crisp(line(:inn, :mill))]))
     == ["Cora must have carried someone.", "Cora must have ended the night in the Mill."]
+}
+
+test "typing in each nudge solves a case, and a step that's told twice is pointed out" {
+  set_time_limit(120s)
+  Case { mystery, truth, .. } = generate(CaseId { level: each(Level.all), number: 2 })
+  var story = List<Step>()
+  while nudge(mystery, story).cut_text("This could come next: ").1 is some(sentence) {
+    story.extend(read(split(sentence), mystery.people, Place.all, story))
+    expect story.size <= truth.size  // Nudges take a shortest way.
+  }
+
+  expect accepts(mystery, story)
+  for at, step in truth {
+    expect nudge(mystery, truth[..=at] + truth[at..])
+      == "Your story goes astray at step {at + 2}. This can't come there: {tell(step)}"
+  }
 }
