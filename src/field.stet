@@ -117,6 +117,13 @@ spec fn are_untangled(junctions: [Junction]) -> Bool {
   }
 }
 
+// So one entry in the snow is enough for each pair of tracks.
+pub proof fn tracks_meet_once(field: Field, one: Line, other: Line, here: Cell, there: Cell) {
+  require field.lists_its_junctions()
+  require meet_at(field.tracks, one, other, here), meet_at(field.tracks, one, other, there)
+  claim here == there
+}
+
 // The snow that a story leaves on this field.
 pub fn Field.snow_after(self, story: [Step]) -> Snow {
   claim if @lists_its_junctions() { @has_crossings_of(result, story) }

@@ -35,6 +35,10 @@ pub fn Step.line(self) -> Line {
 pub fn Step.moves(self, person: Person) -> Bool { @walker == person or @rider == person }
 
 pub fn lines_walked(story: [Step]) -> List<Line> {
+  claim every line: Line {
+    result.has(line) == any step in story { step.gait == :forward and step.line() == line }
+  }
+
   story.filter(step => step.gait == :forward).map(step => step.line())
 }
 
