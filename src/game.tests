@@ -81,6 +81,11 @@ test "typed revisions agree with a plain list of drafts" (changes: List<Edit>) {
   }
 }
 
+test "undo passes over a revision that changed nothing" {
+  expect reply([each("story", "clear"), "undo"]) == "There's nothing to undo."
+  expect reply(["ada walks oak x", "move 1 before 2", "undo"]) == "Your story is empty."
+}
+
 test "only steps that exist can be revised" {
   word = each("0", "3", "2-1", "1-3", "-1", "one")
   expect reply(["ada walks oak x", each("erase {word}", "move 1 after {word}")])
@@ -129,6 +134,8 @@ test "no line breaks the game" {
 test "new opens the next case, or the one that's named" {
   expect reply(["new"]).starts_with("WHERE THE FOOTPRINTS END: easy case 2\n")
   expect reply(["new 3 medium"]).starts_with("WHERE THE FOOTPRINTS END: medium case 3\n")
+  expect reply(["new medium 4294967295", "new"])
+    .starts_with("WHERE THE FOOTPRINTS END: medium case 0\n")
 }
 
 test "pages fit in 80 columns" {

@@ -11,6 +11,14 @@ test "a game opens, answers each line, and stops at quit or the end of its input
   })
 }
 
+test "a random case can be opened again by the number in its title" with scenarios {
+  scenarios.run(main, autostart: false, () => {
+    first = run_command("")
+    number = first.stdout.lines()[0].trim_prefix("WHERE THE FOOTPRINTS END: easy case ")
+    expect first.exit_code == 0 and run_command("--case {number}") == first
+  })
+}
+
 test "a wrong option is refused" with scenarios {
   arguments = each("--level fiendish", "--case -1", "--case 4294967296")
   scenarios.run(main, autostart: false, () => {

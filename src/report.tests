@@ -29,6 +29,9 @@ test "impossible steps are named by their numbers" {
     """
 }
 
+expect told([walks(ada, :inn, :oak, ada)])
+  == "That can't have happened.\n  - Step 1: it takes two for one to be carried."
+
 test "each kind of wrong print is explained" {
   expect told([walks(bram, :forge, :inn), walks(bram, :inn, :oak, ada), walks(bram, :oak, :well)])
     == """
