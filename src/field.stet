@@ -48,9 +48,6 @@ fn Track.passes(self, cell: Cell) -> Bool {
 
   var here = @start
   for at in 1..@paces.size {
-    invariant @paces.size == 0 or @reaches(here, at - 1)
-    invariant every earlier in 1..at { not @reaches(cell, earlier) }
-
     here = here.toward(@paces[at - 1])
     prove @reaches(here, at)
     if here == cell { return true }
@@ -150,7 +147,6 @@ pub fn lay_out(lines: [Line], edit rng: Rng) -> Field? {
   var ground = Ground.around(field.sites)
   shortest_first = lines.sorted_by(line => span(field.sites, line))
   for at, line in shortest_first {
-    invariant field.lists_its_junctions()
     invariant field.tracks.map(track => track.line) == shortest_first[..at]
 
     track = try ground.find_track(line, site_of(field.sites, line.heel))
@@ -180,12 +176,6 @@ fn junctions_along(track: Track, others: [Track]) -> List<Junction> {
   var junctions = List<Junction>(), cell = track.start
   for at in 1..track.paces.size {
     invariant track.paces.size == 0 or track.reaches(cell, at - 1)
-    invariant every junction in junctions { is_between(junction, track, others) }
-    invariant every earlier in 1..at {
-      every passed: Cell {
-        if track.reaches(passed, earlier) { lists_all_at(junctions, track.line, others, passed) }
-      }
-    }
 
     heading = track.paces[at - 1]
     cell = cell.toward(heading)

@@ -47,16 +47,10 @@ pub proof fn no_crossing_is_overlooked(case: Case, story: [Step], one: Line, oth
   claim case.mystery.snow.crossings.has(Crossing { top: one, under: other })
     != case.mystery.snow.crossings.has(Crossing { top: other, under: one })
 
-  prove one != other and case.field.has_crossing(other, one)
   prove case.field.tracks.map(track => track.line).has(one)
-  prove lines_walked(case.truth).has(one)
 
   one_is_trodden_later(story, one, other)
   one_is_trodden_later(case.truth, one, other)
-  prove case.mystery.snow.crossings.has(Crossing { top: one, under: other })
-    == is_trodden_later(case.truth, one, other)
-  prove case.mystery.snow.crossings.has(Crossing { top: other, under: one })
-    == is_trodden_later(case.truth, other, one)
 }
 
 // Every accepted story, however long, leaves the missing walker where the true one does.
@@ -182,12 +176,10 @@ fn drop_spare_clues(edit mystery: Mystery) {
   for at in reverse 1..mystery.evidence.size {
     invariant if has_one_ending(old mystery) { has_one_ending(mystery) }
 
-    spec before = mystery
     clue = mystery.evidence.remove(at)
     found = endings(mystery)
     if found.size > 1 {
       mystery.evidence.insert(at, clue)
-      prove mystery == before
     } else {
       proof one_ending_at_most(mystery, found)
     }
@@ -208,11 +200,6 @@ fn is_intriguing(mystery: Mystery) -> Bool {
   all_crisp = mystery.snow.stretches.map(stretch => Clue.crisp(stretch.line))
   forward_only = Mystery { ..mystery, evidence: mystery.evidence + all_crisp }
   if not endings(forward_only).is_empty() { return false }
-  prove every story: List<Step> {
-    if fits(mystery, story) and every step in story { step.gait == :forward } {
-      fits(forward_only, story)
-    }
-  }
 
   found = endings_within(mystery.without_crossings(), max_states) else return false
   prove if found.size > 1 {

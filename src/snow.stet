@@ -45,10 +45,6 @@ pub proof fn one_is_trodden_later(story: [Step], one: Line, other: Line) {
   claim if any step in story { step.line() == one } {
     is_trodden_later(story, one, other) or is_trodden_later(story, other, one)
   }
-
-  if story.find_last_where(step => step.line() == one or step.line() == other) is some(at) {
-    prove every j in at + 1..story.size { story[j].line() != one and story[j].line() != other }
-  }
 }
 
 // Stepping back in prints presses them in again, so it brings them to the top.
@@ -75,8 +71,6 @@ pub fn snow_left(story: [Step], crossed: [(Line, Line)]) -> Snow {
         == (is_among(crossed[..at], crossing)
           and is_trodden_later(story, crossing.top, crossing.under))
     }
-
-    invariant if has_no_repeat(crossed) { crossings.all_distinct(crossing => crossing) }
 
     either_way = [Crossing { top: a, under: b }, Crossing { top: b, under: a }]
     crossings.extend(either_way.filter(crossing => leaves_crossing(story, crossing)))

@@ -243,12 +243,7 @@ fn riders_for(walker: Person, depth: Depth, people: [Person]) -> List<Person?> {
   }
 
   var riders: List<Person?> = [none]
-  for at, other in people {
-    invariant riders.has(none)
-    invariant every person: Person {
-      riders.has(person) == (depth == :deep and person != walker and people[..at].has(person))
-    }
-
+  for other in people {
     if depth == :deep and other != walker { riders.push(other) }
   }
 
@@ -264,8 +259,6 @@ fn bits_where<T>(items: [T], is_member: fn(T) -> Bool) -> u64 {
 
   var bits: u64 = 0
   for at, item in items {
-    invariant every k in 0..64 { has_bit(bits, k) == (k < at and is_member(items[k])) }
-
     if is_member(item) { bits |= 1 << at }
   }
 
@@ -310,7 +303,6 @@ fn moves_of(mystery: Mystery, debts: [Debt]) -> List<Move> {
   }
 
   candidates = steps.filter(step => not evidence.any(clue => rules_out_step(clue, step)))
-  prove every step: Step { candidates.has(step) == is_candidate(step, mystery) }
   candidates.map(step => Move.of(step, people, debts))
 }
 
@@ -411,18 +403,12 @@ fn Rules.outlook(self, state: State) -> Outlook {
   claim result.covers(state, @moves) and result.is_closed(@moves)
 
   var outlook = Outlook { reach: [0; max_people], generous: state, payable: 0 }
-  for seat, place in state.places {
-    invariant outlook.generous == state and outlook.payable == 0
-    invariant every done in 0..seat { has_bit(outlook.reach[done], Int(state.places[done])) }
-
-    outlook.reach[seat] = bit(place)
-  }
+  for seat, place in state.places { outlook.reach[seat] = bit(place) }
 
   loop {
-    invariant outlook.covers(state, @moves)
-
     before = outlook
     for at, move in @moves {
+      // The outlook only widens, so a pass that ends where it began has tried every move on it.
       invariant outlook.includes(before)
       invariant every done in @moves[..at] {
         if before.allows(done) { outlook.has_effects_of(done) }

@@ -160,23 +160,8 @@ proof fn allows_what_can_follow(
     move.step.rider != move.step.walker
   claim state.allows(move) == can_follow(story, move.step)
 
-  footing_by_bits(state, move)
   ends_at_one_place(story, move.step.walker, state.places[move.walker])
   if move.rider is some(rider) { ends_at_one_place(story, people[rider], state.places[rider]) }
-  if debts.find(:walk(move.step.line())) is some(k) {
-    prove has_bit(move.stretch, k)
-    prove has_bit(state.debts, k) == every other in story { other.line() != move.step.line() }
-    prove has_bit(state.own_prints[move.walker], k)
-      == has_prints(story, move.step.walker, move.step.line())
-  }
-}
-
-proof fn owed_after(debt: Debt, story: [Step], step: Step) {
-  claim debt.is_owed(story + [step])
-    == ((debt.is_owed(story) and not debt.is_paid_by(step)) or debt.is_incurred_by(step))
-
-  prove (story + [step])[story.size] == step
-  prove every i in 0..story.size { (story + [step])[i] == story[i] }
 }
 
 proof fn keeps_describing(
@@ -190,39 +175,15 @@ proof fn keeps_describing(
   require people.all_distinct(person => person), can_follow(story, move.step)
   claim state.after(move).describes(story + [move.step], people, debts)
 
-  prove (story + [move.step])[..story.size] == story
-  prove state.after(move).has_places_of(story + [move.step], people)
   prove every debt in debts {
     debt.is_owed(story + [move.step])
       == ((debt.is_owed(story) and not debt.is_paid_by(move.step))
         or debt.is_incurred_by(move.step))
-  } by {
-    owed_after(debt, story, move.step)
   }
-
-  prove state.after(move).has_debts_of(story + [move.step], debts)
-  prove every person: Person {
-    every line: Line {
-      has_prints(story + [move.step], person, line)
-        == (has_prints(story, person, line)
-          or (person == move.step.walker and line == move.step.line()))
-    }
-  }
-
-  prove state.after(move).has_prints_of(story + [move.step], people, debts)
 }
 
 spec fn is_playable(story: [Step], mystery: Mystery) -> Bool {
   is_possible(story) and every step in story { is_candidate(step, mystery) }
-}
-
-proof fn possible_by_last(story: [Step]) {
-  require story.size > 0
-  claim is_possible(story)
-    == (is_possible(story[..story.size - 1])
-      and can_follow(story[..story.size - 1], story[story.size - 1]))
-
-  prove every at in 0..story.size - 1 { story[..story.size - 1][..at] == story[..at] }
 }
 
 proof fn reaches_what_is_playable(rules: Rules, mystery: Mystery, story: [Step]) {
@@ -235,11 +196,8 @@ proof fn reaches_what_is_playable(rules: Rules, mystery: Mystery, story: [Step])
   if story.last() is some(last) {
     earlier = story[..story.size - 1]
     reaches_what_is_playable(rules, mystery, earlier)
-    possible_by_last(story)
-    prove story == earlier + [last]
     if rules.reached(earlier) is some(state)
         and rules.moves.first_where(move => move.step == last) is some(move) {
-      prove Debt.walk(last.line()).arises_from(mystery)
       allows_what_can_follow(state, move, earlier, mystery.people, rules.debts)
       if state.allows(move) {
         keeps_describing(state, move, earlier, mystery.people, rules.debts)

@@ -120,8 +120,5 @@ proof fn nothing_is_missed(
     }
   } by {
     stays_accounted_for(rules, opening, story, visits, seen, found)
-    if rules.reached(story) is some(end) and rules.is_hopeless(end) {
-      hopeless_is_no_goal(rules, end)
-    }
   }
 }

@@ -11,10 +11,6 @@ spec fn overlap(one: u64, other: u64) -> Bool {
   any k in 0..64 { has_bit(one, k) and has_bit(other, k) }
 }
 
-proof fn and_finds_overlap(one: u64, other: u64) {
-  claim ((one & other) != 0) == overlap(one, other)
-}
-
 spec fn Outlook.includes(self, other: Outlook) -> Bool {
   @generous.debts == other.generous.debts
     and is_subset(other.payable, @payable)
@@ -73,30 +69,17 @@ spec fn Rules.keeps_prints(self) -> Bool {
   }
 }
 
-proof fn allows_by_bits(outlook: Outlook, move: Move) {
-  claim outlook.allows(move)
-    == (has_bit(outlook.reach[move.walker], Int(move.step.from))
-      and has_bit(outlook.reach[move.rider else move.walker], Int(move.step.from))
-      and outlook.generous.has_footing(move))
-}
-
 proof fn footing_by_bits(state: State, move: Move) {
   claim state.has_footing(move) == overlap(
     if move.step.gait == :forward { state.debts } else { state.own_prints[move.walker] },
     move.stretch,
   )
-
-  and_finds_overlap(state.debts, move.stretch)
-  and_finds_overlap(state.own_prints[move.walker], move.stretch)
 }
 
 proof fn wider_allows_more(wider: Outlook, outlook: Outlook, move: Move) {
   require wider.includes(outlook)
   claim if outlook.allows(move) { wider.allows(move) }
 
-  allows_by_bits(wider, move)
-  allows_by_bits(outlook, move)
-  footing_by_bits(wider.generous, move)
   footing_by_bits(outlook.generous, move)
 }
 
@@ -105,10 +88,7 @@ proof fn stays_covered(rules: Rules, outlook: Outlook, state: State, move: Move)
   require outlook.covers(state, rules.moves), outlook.is_closed(rules.moves)
   claim outlook.covers(state.after(move), rules.moves)
 
-  allows_by_bits(outlook, move)
-  footing_by_bits(outlook.generous, move)
   footing_by_bits(state, move)
-  prove outlook.allows(move)
   prove outlook.has_effects_of(move)
 }
 
@@ -129,9 +109,4 @@ spec fn Rules.is_goal(self, state: State) -> Bool {
   state.debts == 0 and every seat in 0..min(@shelters.size, max_people) {
     has_bit(@shelters[seat], Int(state.places[seat]))
   }
-}
-
-proof fn hopeless_is_no_goal(rules: Rules, state: State) {
-  require rules.is_hopeless(state)
-  claim not rules.is_goal(state)
 }

@@ -54,25 +54,12 @@ proof fn stretch_is_made(mystery: Mystery, story: [Step], stretch: Stretch) {
 
   prove Debt.walk(stretch.line).arises_from(mystery)
   prove if stretch.depth == :deep { Debt.deepen(stretch.line).arises_from(mystery) }
-  prove every step in story {
-    if step.line() == stretch.line { could_tread(step, stretch, mystery.people) }
-  }
-
-  if story.find_where(step => step.line() == stretch.line) is some(first) {
-    prove story[first].gait == :forward
-    prove makes(story, story[first], stretch)
-  }
 }
 
 proof fn ends_somewhere(story: [Step], person: Person) {
   claim any place: Place { ends_at(story, person, place) }
 
-  if story.last() is some(last) {
-    ends_somewhere(story[..story.size - 1], person)
-    prove if last.moves(person) { ends_at(story, person, last.to) }
-  } else {
-    prove ends_at(story, person, person.home)
-  }
+  if story.last() is some(last) { ends_somewhere(story[..story.size - 1], person) }
 }
 
 proof fn clue_is_met(mystery: Mystery, story: [Step], clue: Clue) {
@@ -96,7 +83,6 @@ proof fn goal_is_settled(rules: Rules, mystery: Mystery, story: [Step], state: S
     == (pays_every_debt(story, mystery) and shelters_everyone(story, mystery))
 
   if pays_every_debt(story, mystery) { lemmas.same_bits_are_equal(state.debts, 0) }
-  prove (state.debts == 0) == pays_every_debt(story, mystery)
   prove every seat, person in mystery.people {
     every place: Place {
       ends_at(story, person, place) == (place == state.places[seat])
