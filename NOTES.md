@@ -14,6 +14,7 @@
 5. Every case can be solved, and its evidence never lies.
 6. Every accepted story leaves the missing walker in the same place, so I never have to guess.
 7. The map shows the snow that my story is checked against.
+8. A hint or a nudge never misleads me.
 
 ## Other rules that a player would notice
 The game's `rules` and `help` pages (src/guide.stet) give the rules of the snow and the commands.
@@ -21,5 +22,6 @@ The game's `rules` and `help` pages (src/guide.stet) give the rules of the snow 
 - Easy cases have 3 people and 6 to 8 stretches, medium ones 4 and 9 to 11, and hard ones 4 and 12 to 14. A hard one can take a few seconds to make.
 - The first clue is always that the missing walker isn't at home. There's at least one more, and each of those is needed to settle the ending.
 - In every case everyone leaves home, someone is carried, someone has to step backward, and the ending can't be settled without the crossings.
+- No hint says where the missing walker is.
 - Any step can be written down, even an impossible one, so that routes can be told first and ordered later.
 - A refusal lists impossible steps if there are any, or else differences in the snow, or else who's left outdoors and which clues are contradicted.

@@ -59,14 +59,35 @@ often as you like. If you're stuck, there are `hint`, `nudge` and `solution`. Th
 - It has only the case's people, who set out and are picked up where they are, and step back only in their own prints.
 - Everyone ends under a roof, and it agrees with every clue.
 
-It's also proved that no accepted story takes anyone over clean snow or carries them over shallow
-prints, and that moving steps never loses or adds one.
+No accepted story takes anyone over clean snow, or carries them over shallow prints.
+
+**Proved** of every case that's made (src/generator.stet):
+- Every accepted story, however long, leaves the missing walker in the house where the true story does.
+- The snow lists each crossing of two tracks on the field once, with the later track on top, and lists
+  no other. So every accepted story treads those tracks in the order that they were really trodden.
+- Every accepted story has a backward step, and without the crossings there would be two endings.
+
+The first and last rest on a proof that the solver finds exactly the endings that the judge accepts
+(src/solver.stet and src/proofs/).
+
+**Proved** of your story (src/notebook.stet) and of the help (src/hints.stet):
+- Adding, `erase`, `move` and `clear` make just the change that's asked for. `undo` goes back through
+  every version, and passes over a change that did nothing.
+- The fact behind each hint holds in every accepted story.
+- A nudge finds your story complete exactly when it's accepted. A step that it offers leads on to an
+  accepted story, and one that it blames is the first after which there's none.
+
+These proofs stop short of the words that you type and read, and of the drawn map. They don't say that
+making a case ever finishes, or that the game can't stop on one of its own checks.
 
 **Checked each time a case is made:** its true story is accepted, so it can be solved and its clues are true.
 
 **Only tested:**
-- Every accepted story leaves the missing walker in the same house. The generator searches each case
-  for other endings, and adds clues until there are none. That search is tested on random stories, and
-  against a slow one that asks the judge.
 - The map shows the snow that's judged. The tests read drawn maps back, character by character.
-- Reading what you type, the wording of replies, undo and the hints.
+- Tracks run between their places, and cross at right angles.
+- On 145 cases (test/case_rules.stet): each level's counts of people, boot sizes and stretches, the
+  first clue, that each later clue is needed, that everyone leaves home and that someone is carried.
+- A level and a number always give the same case. Three are pinned in full in src/golden/, and 76 by
+  checksums in test/same_cases.sh.
+- Reading what you type, including which steps a number names, and the wording of clues, hints and replies.
+- Which facts are offered as hints, and that following the nudges solves a case.
