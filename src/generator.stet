@@ -201,6 +201,13 @@ fn is_intriguing(mystery: Mystery) -> Bool {
   forward_only = Mystery { ..mystery, evidence: mystery.evidence + all_crisp }
   if not endings(forward_only).is_empty() { return false }
 
+  // The search would have found any story with no backward step.
+  prove every story: List<Step> {
+    if fits(mystery, story) and every step in story { step.gait == :forward } {
+      fits(forward_only, story)
+    }
+  }
+
   found = endings_within(mystery.without_crossings(), max_states) else return false
   prove if found.size > 1 {
     are_real([found[0], found[1]], mystery.without_crossings(), [])
