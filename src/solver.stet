@@ -6,7 +6,6 @@
 // are only so many states to search, however long a story may be.
 part proofs/pruning, proofs/exploring, proofs/encoding, proofs/settling
 
-import lemmas
 import ./judge { fits, is_possible, makes }
 import ./mystery { Clue, Mystery, agrees_with }
 import ./snow { Crossing, Depth, Stretch, is_trodden_later }

@@ -127,6 +127,11 @@ spec fn Rules.encodes(self, mystery: Mystery) -> Bool {
     and @has_shelters_of(mystery)
 }
 
+proof fn bits_decide(one: u64, other: u64) {
+  require is_subset(one, other), is_subset(other, one)
+  claim one == other
+}
+
 proof fn moves_are_orderly(rules: Rules, mystery: Mystery) {
   require rules.encodes(mystery)
   claim rules.is_orderly()
@@ -136,9 +141,9 @@ proof fn moves_are_orderly(rules: Rules, mystery: Mystery) {
       if move.step == other.step { move == other }
     }
   } by {
-    lemmas.same_bits_are_equal(move.stretch, other.stretch)
-    lemmas.same_bits_are_equal(move.pays, other.pays)
-    lemmas.same_bits_are_equal(move.incurs, other.incurs)
+    bits_decide(move.stretch, other.stretch)
+    bits_decide(move.pays, other.pays)
+    bits_decide(move.incurs, other.incurs)
   }
 }
 

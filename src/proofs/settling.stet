@@ -82,7 +82,7 @@ proof fn goal_is_settled(rules: Rules, mystery: Mystery, story: [Step], state: S
   claim rules.is_goal(state)
     == (pays_every_debt(story, mystery) and shelters_everyone(story, mystery))
 
-  if pays_every_debt(story, mystery) { lemmas.same_bits_are_equal(state.debts, 0) }
+  if pays_every_debt(story, mystery) { bits_decide(state.debts, 0) }
   prove every seat, person in mystery.people {
     every place: Place {
       ends_at(story, person, place) == (place == state.places[seat])
