@@ -175,8 +175,6 @@ fn junctions_along(track: Track, others: [Track]) -> List<Junction> {
 
   var junctions = List<Junction>(), cell = track.start
   for at in 1..track.paces.size {
-    invariant track.paces.size == 0 or track.reaches(cell, at - 1)
-
     heading = track.paces[at - 1]
     cell = cell.toward(heading)
     prove track.reaches(cell, at)

@@ -79,8 +79,6 @@ proof fn footing_by_bits(state: State, move: Move) {
 proof fn wider_allows_more(wider: Outlook, outlook: Outlook, move: Move) {
   require wider.includes(outlook)
   claim if outlook.allows(move) { wider.allows(move) }
-
-  footing_by_bits(outlook.generous, move)
 }
 
 proof fn stays_covered(rules: Rules, outlook: Outlook, state: State, move: Move) {
