@@ -26,6 +26,28 @@ test "a sentence that turns around partway is refused" {
   }
 }
 
+test "no step is written down the other way from how it was told" {
+  (forward, backward) = (each(0..3), each(0..3))
+  (opening, rider) = each(("Bram walks", none), ("Bram carries Ada", some(ada)))
+  (before, after) = each(("back ", ""), ("backwards ", ""), ("", " backward"))
+  stops: List<Place> = [:forge, :well, :oak, :gate, :mill]
+  var legs = List<Text>(), meant = List<Step>()
+  for at in 0..forward + backward {
+    (from, to) = (stops[at], stops[at + 1])
+    gait: Gait = if at < forward { :forward } else { :backward }
+    legs.push(if gait == :forward { "to {to}" } else { "{before}to {to}{after}" })
+    meant.push(Step { walker: bram, from, to, gait, rider })
+  }
+
+  if meant.is_empty() { return }
+  line = "{opening} {each("", "from the Forge ")}{legs.join(each(", ", ", then ", " and "))}"
+  if forward == 0 or backward == 0 {
+    expect steps_in(line) == meant
+  } else {
+    expect steps_in(line) fails Mistake { .. }
+  }
+}
+
 expect steps_in(each("ada walks", "ada walks inn")) fails Mistake {
   message: "Where does Ada go from the Inn?",
 }
