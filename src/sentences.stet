@@ -57,6 +57,29 @@ pub fn is_verb(word: Str) -> Bool { verb_named(word) is not none }
 pub fn read(typed: [Text], people: [Person], places: [Place], story: [Step]) -> List<Step> {
   require typed.size >= 2
 
+  steps = read_one_way(typed, people, places, story)
+  turn = typed[2..].find_where(means_backward) else return steps
+
+  // As in "Ada walks to the Oak backward".
+  ends_in_adverb = typed.last() == "backward" or typed.last() == "backwards"
+  if ends_in_adverb and typed.count(means_backward) == steps.size { return steps }
+
+  // In "Ada walks to X and back", the words before "back" already tell a forward step.
+  outward = read_one_way(typed[..2 + turn], people, places, story) catch Mistake(_) { List<Step>() }
+  if outward.any(step => step.gait == :forward) or typed.last() == "back" {
+    fail Mistake {
+      message: "A sentence goes all forward or all backward. Tell the way back on a line of its "
+        + "own, as in \"Ada backs to Oak\".",
+    }
+  }
+
+  steps
+}
+
+// A "back" anywhere in the sentence applies to every step.
+fn read_one_way(typed: [Text], people: [Person], places: [Place], story: [Step]) -> List<Step> {
+  require typed.size >= 2
+
   walker = read_person(typed[0], people)
   verb = verb_named(typed[1])
   gait: Gait = if verb == :backs or typed.any(means_backward) { :backward } else { :forward }

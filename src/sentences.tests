@@ -18,8 +18,15 @@ test "a route starts where the walker is, whether or not it says so" {
 expect steps_in("b b b") == [backs(bram, :forge, :barn)]
 expect steps_in("Bram carries Ada to the Well backward") == [backs(bram, :forge, :well, ada)]
 
+expect steps_in(each("bram carries back ada to well", "bram carries ada from forge back to well"))
+  == [backs(bram, :forge, :well, ada)]
+
 test "a sentence that turns around partway is refused" {
-  line = each("Ada walks to the Oak, then to X, then back to the Oak", "ada walks to oak and back")
+  line = each(
+    "Ada walks to the Oak, then to X, then back to the Oak",
+    "ada walks to oak and back",
+    "ada backs to oak and back",
+  )
   expect steps_in(line) fails Mistake {
     message: "A sentence goes all forward or all backward. Tell the way back on a line of its own, "
       + "as in \"Ada backs to Oak\".",
