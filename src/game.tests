@@ -23,6 +23,12 @@ test "a stretch can be named in several ways" {
     == survey.look(elopement_snow(), [:oak, :x])
 }
 
+test "in and for aren't taken for the Inn and the Forge" {
+  expect reply(["look in the Mill"]).starts_with("There's no \"in\" on this map.")
+  expect reply(["look for X"]).starts_with("There's no \"for\" on this map.")
+  expect reply(["Bram walks in to the Mill", "story"]) == "Your story is empty."
+}
+
 test "mistakes are explained" {
   expect reply(["dance"]) == "I didn't follow that. Type \"help\" to see what you can say."
   expect reply(["map 3"]) == "Nobody here wears size \"3\"."
