@@ -24,5 +24,6 @@ The game's `rules` and `help` pages (src/guide.stet) give the rules of the snow 
 - In every case everyone leaves home, someone is carried, someone has to step backward, and the ending can't be settled without the crossings.
 - No hint says where the missing walker is.
 - Any step can be written down, even an impossible one, so that routes can be told first and ordered later.
+- Any start of a name will do for it, except "in" and "for".
 - A sentence goes all forward or all backward. One that turns around, as in "to X and back to the Oak", is refused.
 - A refusal lists impossible steps if there are any, or else differences in the snow, or else who's left outdoors and which clues are contradicted.

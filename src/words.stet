@@ -12,8 +12,10 @@ pub fn split(line: Str) -> List<Text> {
   plain.words().map(word => printf.replace_control_chars(word)).filter(word => word != "the")
 }
 
-// Any start of a name will do for it.
-pub fn is_short_for(word: Str, title: Str) -> Bool { title.lower_ascii().starts_with(word) }
+// Any start of a name will do for it, unless it's a word that a player may mean for itself.
+pub fn is_short_for(word: Str, title: Str) -> Bool {
+  word is not "in" | "for" and title.lower_ascii().starts_with(word)
+}
 
 pub fn read_place(word: Str, places: [Place]) -> Place {
   if places.first_where(place => is_short_for(word, place.title)) is some(place) { return place }
