@@ -110,6 +110,11 @@ test "a sketch names the prints that it can't draw" {
   expect reply(["ada walks mill", "sketch"]).contains("It also leaves Inn→Mill")
 }
 
+test "a sketch names a second track along a stretch" {
+  expect reply(["ada walks oak", "bram walks from inn to oak", "sketch"])
+    .ends_with("It also leaves a second track on Inn→Oak.")
+}
+
 test "a new case starts with an empty story" {
   expect reply(["ada walks oak", "new", "story"]) == "Your story is empty."
 }
