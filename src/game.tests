@@ -1,8 +1,9 @@
 import random
 import ./map_reader { expect_map_shows }
-import ./samples { ada, bram, elopement, elopement_case, elopement_snow }
+import ./samples { ada, bram, elopement, elopement_case, elopement_snow, line }
 import ./sentences
 import ./story { Step }
+import ./village { Place }
 
 // The reply to the last of these lines.
 fn reply(lines: [Str]) -> Text {
@@ -113,6 +114,27 @@ test "a sketch names the prints that it can't draw" {
 test "a sketch names a second track along a stretch" {
   expect reply(["ada walks oak", "bram walks from inn to oak", "sketch"])
     .ends_with("It also leaves a second track on Inn→Oak.")
+}
+
+// Few places, so that walks often repeat.
+type Stop = Int where 0 <= it < 3
+
+test "every track that a story leaves is drawn or named" (walks: List<(Stop, Stop)>) {
+  stops: List<Place> = [:inn, :oak, :x]
+  lines = walks.map(((from, to)) => line(stops[from], stops[to])).filter(it => it.heel != it.toe)
+  var game = Game.new(elopement_case())
+  for walked in lines {
+    _ = game.respond("ada walks from {walked.heel} to {walked.toe}")
+  }
+
+  (map, some(caption)) = game.sketch().cut_text("This is the snow") else panic("it has a caption")
+  drawn = elopement_snow().stretches.filter(stretch => lines.has(stretch.line))
+  expect map.count("5") == drawn.size
+  for walked in lines {
+    times_drawn = drawn.count(stretch => stretch.line == walked)
+    is_short = lines.count(other => other == walked) > times_drawn
+    expect caption.count("{walked}") == if is_short { 1 } else { 0 }
+  }
 }
 
 test "a new case starts with an empty story" {
