@@ -26,4 +26,5 @@ The game's `rules` and `help` pages (src/guide.stet) give the rules of the snow 
 - Any step can be written down, even an impossible one, so that routes can be told first and ordered later.
 - Any start of a name will do for it, except "in" and "for".
 - A sentence goes all forward or all backward. One that turns around, as in "to X and back to the Oak", is refused.
+- A sketch names the tracks that it can't draw: those off the map, and a second one along a stretch. Only `submit` and `nudge` say whether each step is possible.
 - A refusal lists impossible steps if there are any, or else differences in the snow, or else who's left outdoors and which clues are contradicted.

@@ -9,6 +9,7 @@ import ./prose { bullets, paragraph, series }
 import ./report
 import ./sentences { tell_all, tell_from }
 import ./snow { Snow }
+import ./story { Line }
 import ./survey
 import ./village { Boot }
 
@@ -82,11 +83,26 @@ fn Game.story(self) -> Text {
 
 fn Game.sketch(self) -> Text {
   left = @case.field.snow_after(@notebook.steps)
-  lines = left.stretches.map(stretch => stretch.line)
-  strays = lines.filter(line => @case.mystery.snow.stretch_on(line) is none).map(line => "{line}")
+  var times_walked = Map<Line, Int>()
+  for stretch in left.stretches { times_walked.increment(stretch.line) }
+
+  // The map has room for just one track, and only where the real snow has one.
+  var strays = List<Text>(), repeats = List<Text>()
+  for line, times in times_walked {
+    if @case.mystery.snow.stretch_on(line) is none {
+      strays.push("{line}")
+    } else if times > 1 {
+      repeats.push("{line}")
+    }
+  }
+
   var caption = "This is the snow that your story would leave. Nobody has walked the dotted tracks."
   if not strays.is_empty() {
     caption.add(" It also leaves {series(strays)}, where the map has no such track.")
+  }
+
+  if not repeats.is_empty() {
+    caption.add(" It also leaves a second track on {series(repeats)}.")
   }
 
   "{draw(@case.field, left)}\n\n{paragraph(caption)}"
