@@ -8,12 +8,13 @@ pub const help = """
     look Oak / look Oak X      examine a place, or one stretch
     case                       repeat who was where, and the evidence
     rules                      explain how to read the snow
-  Tell the story, in order (initials will do: "a w o x" is the first example)
+  Tell the story, in order
     Ada walks to Oak, X        from wherever your story has left her
     Ada walks from Oak to X    or from where you say
     Ada backs to Oak           backward, in her own prints
     Bram carries Ada to Mill
     Bram carries Ada back to Well
+    b c a back w               initials will do for people, verbs and places
   Revise it
     story                      show the order of events, and each person's route
     move 5 before 2            reorder steps (or "move 1-3 after 6")

@@ -16,6 +16,7 @@ test "a route starts where the walker is, whether or not it says so" {
 }
 
 expect steps_in("b b b") == [backs(bram, :forge, :barn)]
+expect steps_in("b c a back w") == steps_in("Bram carries Ada back to Well")
 expect steps_in("Bram carries Ada to the Well backward") == [backs(bram, :forge, :well, ada)]
 
 expect steps_in(each("bram carries back ada to well", "bram carries ada from forge back to well"))
