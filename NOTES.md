@@ -5,6 +5,8 @@
 - **What counts as evidence?** Taken as true facts beside the tracks, such as a dropped scarf or someone seen at a window.
 - **May someone walk backward over fresh snow?** Taken as no: the spec only has them step back in their own prints.
 - **May someone step backward while carrying?** Taken as yes, and it deepens the prints.
+- **Must a line of prints be seen to stop at X?** Taken as no. The missing walker's prints lead there, but in a few hard cases, such as 19207, someone in the same size walks on from X. Ruling those out would change cases that players may have passed on.
+- **Should `new` ask before it drops an unfinished story?** Taken as no, and `undo` doesn't bring the story back.
 
 ## Rules that must always hold
 1. An accepted story accounts for every print, and invents none.
@@ -26,5 +28,7 @@ The game's `rules` and `help` pages (src/guide.stet) give the rules of the snow 
 - Any step can be written down, even an impossible one, so that routes can be told first and ordered later.
 - Any start of a name will do for it, except "in" and "for".
 - A sentence goes all forward or all backward. One that turns around, as in "to X and back to the Oak", is refused.
+- In a sentence, "Gate→X" is the route "Gate, X". So stepping back along that stretch is "backs to Gate", and not "backs Gate→X".
 - A sketch names the tracks that it can't draw: those off the map, and a second one along a stretch. Only `submit` and `nudge` say whether each step is possible.
 - A refusal lists impossible steps if there are any, or else differences in the snow, or else who's left outdoors and which clues are contradicted.
+- A long route, or rarely a row of `tracks`, is wider than 80 columns, and is left for the terminal to wrap.

@@ -65,14 +65,14 @@ No accepted story takes anyone over clean snow, or carries them over shallow pri
 - Every accepted story, however long, leaves the missing walker in the house where the true story does.
 - The snow lists each crossing of two tracks on the field once, with the later track on top, and lists
   no other. So every accepted story treads those tracks in the order that they were really trodden.
-- Every accepted story has a backward step, and without the crossings there would be two endings.
+- Every accepted story has a backward step, and without the crossings there would be several endings.
 
 The first and last rest on a proof that the solver finds exactly the endings that the judge accepts
 (src/solver.stet and src/proofs/).
 
 **Proved** of your story (src/notebook.stet) and of the help (src/hints.stet):
 - Adding, `erase`, `move` and `clear` make just the change that's asked for. `undo` goes back through
-  every version, and passes over a change that did nothing.
+  every version since the case was opened, and passes over a change that did nothing.
 - The fact behind each hint holds in every accepted story.
 - A nudge finds your story complete exactly when it's accepted. A step that it offers leads on to an
   accepted story, and one that it blames is the first after which there's none.
@@ -84,6 +84,7 @@ making a case ever finishes, or that the game can't stop on one of its own check
 
 **Only tested:**
 - The map shows the snow that's judged. The tests read drawn maps back, character by character.
+- A sketch draws or names every track that your story leaves.
 - Tracks run between their places, and cross at right angles.
 - On 145 cases (test/case_rules.stet): each level's counts of people, boot sizes and stretches, the
   first clue, that each later clue is needed, that everyone leaves home and that someone is carried.
