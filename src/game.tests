@@ -141,6 +141,12 @@ test "a new case starts with an empty story" {
   expect reply(["ada walks oak", "new", "story"]) == "Your story is empty."
 }
 
+test "undo brings back the story that new put away" {
+  opening = Game.new(elopement_case()).opening()
+  expect reply(["ada walks oak x", "new", "undo"])
+    == "{opening}\n\n{tell_all(elopement()[..2], [ada, bram])}"
+}
+
 test "hints come one at a time, until they run out" {
   expect reply(["hint"]) == "  - Somebody must have stepped backward in the prints on Oak→X."
   expect reply(["hint", "hint", "hint", "hint"]) == """
