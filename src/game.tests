@@ -1,4 +1,5 @@
 import random
+import ./generator { CaseId }
 import ./map_reader { expect_map_shows }
 import ./samples { ada, bram, elopement, elopement_case, elopement_snow, line }
 import ./sentences
@@ -145,6 +146,48 @@ test "undo brings back the story that new put away" {
   opening = Game.new(elopement_case()).opening()
   expect reply(["ada walks oak x", "new", "undo"])
     == "{opening}\n\n{tell_all(elopement()[..2], [ada, bram])}"
+}
+
+type Action = walk | clear | hint | open_next | reopen | open_nothing | undo
+type Actions = List<Action> where it.size <= 12
+
+// The model keeps a separate game for each case that was opened, and never tells one "new".
+test "undo goes back through every case, each just as it was left" (actions: Actions) {
+  set_time_limit(120s)
+  var game = Game.new(elopement_case()), model: List<Game> = [Game.new(elopement_case())]
+  var cases: List<Case> = [elopement_case()]
+  unwinding = [Action.hint, :undo].repeat(actions.size + 1)
+  for action in actions + unwinding {
+    latest = model.size - 1
+    Case { id, truth, .. } = cases[latest]
+    typed: Text = match action {
+      :walk => sentences.tell(truth[0])
+      :open_next => "new"
+      :reopen => "new {id.number}"
+      :open_nothing => "new impossible"
+      :clear | :hint | :undo => action.name
+    }
+
+    var expected: Text? = none
+    if action is :open_next | :reopen {
+      case = generate(if action == :reopen { id } else { CaseId { ..id, number: id.number + 1 } })
+      cases.push(case)
+      model.push(Game.new(case))
+      expected = model[latest + 1].opening()
+    } else {
+      expected = model[latest].respond(typed)
+    }
+
+    if expected == "There's nothing to undo." and latest > 0 {
+      cases.truncate(latest)
+      model.truncate(latest)
+      expected = "{model[latest - 1].opening()}\n\n{model[latest - 1].story()}"
+    }
+
+    expect game.respond(typed) == expected
+  }
+
+  expect game.respond("undo") == "There's nothing to undo."
 }
 
 test "hints come one at a time, until they run out" {
