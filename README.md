@@ -73,6 +73,8 @@ The first and last rest on a proof that the solver finds exactly the endings tha
 **Proved** of your story (src/notebook.stet) and of the help (src/hints.stet):
 - Adding, `erase`, `move` and `clear` make just the change that's asked for. `undo` goes back through
   every version since the case was opened, and passes over a change that did nothing.
+- `new` puts the open case away whole, with its story, that story's versions and its hints. Nothing touches
+  it until `undo`, with no change left to take back, returns to the last one put away (src/game.stet).
 - The fact behind each hint holds in every accepted story.
 - A nudge finds your story complete exactly when it's accepted. A step that it offers leads on to an
   accepted story, and one that it blames is the first after which there's none.

@@ -13,60 +13,66 @@ import ./story { Line }
 import ./survey
 import ./village { Boot }
 
+// A case, with all that the player has done in it.
+type Inquiry { case: Case, notebook: Notebook = Notebook.new(), hints_given: Size = 0 }
+
 pub type Game {
-  case: Case,
-  notebook: Notebook = Notebook.new(),
-  hints_given: Size = 0,
+  current: Inquiry,
+  put_away: List<Inquiry> = [],  // what each "new" left behind, with the oldest first
   pub readonly is_over: Bool = false,
 }
 
-pub fn Game.new(take case: Case) -> Game { Game { case } }
+pub fn Game.new(take case: Case) -> Game { Game { current: Inquiry { case } } }
 
-pub fn Game.opening(self) -> Text {
-  title = "WHERE THE FOOTPRINTS END: {@case.id.level} case {@case.id.number}"
-  advice = "Type \"rules\" to learn to read the snow, and \"help\" to see what you can say."
-  "{title}\n\n{survey.briefing(@case.mystery)}\n\n{@map(none)}\n\n{advice}"
-}
+pub fn Game.opening(self) -> Text { @current.opening() }
 
 // Returns none for a blank line.
 pub fn Game.respond(edit self, line: Str) -> Text? {
-  @obey(try parse(line, @case, @notebook.steps)) catch mistake { paragraph(mistake.message) }
+  @obey(try parse(line, @current.case, @current.notebook.steps)) catch mistake {
+    paragraph(mistake.message)
+  }
 }
 
 fn Game.obey(edit self, command: Command) -> Text {
+  // Only undo ever touches what was put away.
+  claim if command is :open(_) { @put_away == old @put_away + [old @current] }
+  claim if command is not :open(_) | :undo {
+    @put_away == old @put_away and @current.case == old @current.case
+  }
+
   match command {
     :help => guide.help
     :rules => guide.rules
-    :briefing => survey.briefing(@case.mystery)
-    :map(boot) => @map(boot)
-    :tracks => survey.tracks(@case.mystery.snow)
-    :look(places) => survey.look(@case.mystery.snow, places)
+    :briefing => survey.briefing(@current.case.mystery)
+    :map(boot) => @current.map(boot)
+    :tracks => survey.tracks(@current.case.mystery.snow)
+    :look(places) => survey.look(@current.case.mystery.snow, places)
     :add(steps) => {
-      told = @notebook.steps.size
-      @notebook.add(steps)
-      tell_from(@notebook.steps, told)
+      told = @current.notebook.steps.size
+      @current.notebook.add(steps)
+      tell_from(@current.notebook.steps, told)
     }
     :erase(span) => {
-      @notebook.erase(span)
-      @story()
+      @current.notebook.erase(span)
+      @current.story()
     }
     :move(span, to) => {
-      @notebook.move(span, to)
-      @story()
+      @current.notebook.move(span, to)
+      @current.story()
     }
     :clear => {
-      @notebook.clear()
-      @story()
+      @current.notebook.clear()
+      @current.story()
     }
-    :undo => if @notebook.undo() { @story() } else { "There's nothing to undo." }
-    :story => @story()
-    :sketch => @sketch()
-    :submit => report.on_story(@case.mystery, @notebook.steps)
-    :hint => @hint()
-    :nudge => paragraph(hints.nudge(@case.mystery, @notebook.steps))
-    :solution => @solution()
+    :undo => @undo()
+    :story => @current.story()
+    :sketch => @current.sketch()
+    :submit => report.on_story(@current.case.mystery, @current.notebook.steps)
+    :hint => @current.hint()
+    :nudge => paragraph(hints.nudge(@current.case.mystery, @current.notebook.steps))
+    :solution => @current.solution()
     :open(id) => {
-      self = Game.new(generate(id))
+      @put_away.push(replace(edit @current, Inquiry { case: generate(id) }))
       @opening()
     }
     :quit => {
@@ -76,12 +82,31 @@ fn Game.obey(edit self, command: Command) -> Text {
   }
 }
 
-fn Game.story(self) -> Text {
+fn Game.undo(edit self) -> Text {
+  // A case is left only when it has no change to take back, and then for the last one put away.
+  claim if (old @current).notebook.drafts().size == 0 and (old @put_away).size > 0 {
+    @put_away + [@current] == old @put_away
+  } else {
+    @put_away == old @put_away and @current.case == old @current.case
+  }
+
+  if @current.notebook.undo() { return @current.story() }
+  @current = @put_away.pop() else return "There's nothing to undo."
+  "{@opening()}\n\n{@current.story()}"
+}
+
+fn Inquiry.opening(self) -> Text {
+  title = "WHERE THE FOOTPRINTS END: {@case.id.level} case {@case.id.number}"
+  advice = "Type \"rules\" to learn to read the snow, and \"help\" to see what you can say."
+  "{title}\n\n{survey.briefing(@case.mystery)}\n\n{@map(none)}\n\n{advice}"
+}
+
+fn Inquiry.story(self) -> Text {
   if @notebook.steps.is_empty() { return "Your story is empty." }
   tell_all(@notebook.steps, @case.mystery.people)
 }
 
-fn Game.sketch(self) -> Text {
+fn Inquiry.sketch(self) -> Text {
   left = @case.field.snow_after(@notebook.steps)
   var times_walked = Map<Line, Int>()
   for stretch in left.stretches { times_walked.increment(stretch.line) }
@@ -109,7 +134,7 @@ fn Game.sketch(self) -> Text {
 }
 
 // Repeats the earlier hints along with the new one.
-fn Game.hint(edit self) -> Text {
+fn Inquiry.hint(edit self) -> Text {
   facts = hints.deductions(@case.mystery)
   if @hints_given == facts.size {
     return bullets(facts + ["That's every hint. Try \"nudge\"."])
@@ -119,12 +144,12 @@ fn Game.hint(edit self) -> Text {
   bullets(facts[..@hints_given])
 }
 
-fn Game.solution(self) -> Text {
+fn Inquiry.solution(self) -> Text {
   Case { mystery, truth, .. } = @case
   "This is what happened.\n{tell_all(truth, mystery.people)}\n\n{report.discovery(mystery, truth)}"
 }
 
-fn Game.map(self, boot: Boot?) -> Text {
+fn Inquiry.map(self, boot: Boot?) -> Text {
   real = @case.mystery.snow
   stretches = real.stretches.filter(stretch => boot is none or boot == stretch.boot)
   "{draw(@case.field, Snow { ..real, stretches })}\n\n{legend}"

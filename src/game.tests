@@ -85,7 +85,7 @@ test "typed revisions agree with a plain list of drafts" (changes: List<Edit>) {
     if change == :undo and drafts.size > 1 { _ = drafts.pop() }
     if revised is some(story) and story != drafts.last() { drafts.push(story) }
     _ = game.respond(line)
-    expect game.notebook.steps == drafts.last()
+    expect game.current.notebook.steps == drafts.last()
   }
 }
 
@@ -128,7 +128,8 @@ test "every track that a story leaves is drawn or named" (walks: List<(Stop, Sto
     _ = game.respond("ada walks from {walked.heel} to {walked.toe}")
   }
 
-  (map, some(caption)) = game.sketch().cut_text("This is the snow") else panic("it has a caption")
+  (map, some(caption)) =
+    game.current.sketch().cut_text("This is the snow") else panic("it has a caption")
   drawn = elopement_snow().stretches.filter(stretch => lines.has(stretch.line))
   expect map.count("5") == drawn.size
   for walked in lines {
@@ -181,7 +182,7 @@ test "undo goes back through every case, each just as it was left" (actions: Act
     if expected == "There's nothing to undo." and latest > 0 {
       cases.truncate(latest)
       model.truncate(latest)
-      expected = "{model[latest - 1].opening()}\n\n{model[latest - 1].story()}"
+      expected = "{model[latest - 1].opening()}\n\n{model[latest - 1].current.story()}"
     }
 
     expect game.respond(typed) == expected

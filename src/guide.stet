@@ -28,6 +28,7 @@ pub const help = """
     nudge                      get a next step, or see where your story strays
     solution                   give up, and learn what happened
     new / new hard 12          open another case: easy, medium or hard
+    undo                       with no change left, return to the case before
     quit
   """
 

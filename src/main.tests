@@ -40,3 +40,60 @@ test "the story in README.md solves case 11" with scenarios {
     expect run_command("--case 11", input: input).stdout.contains("SOLVED.")
   })
 }
+
+fn opening_of(number: u32, level: Level = :easy) -> Text {
+  Game.new(generate(CaseId { level, number })).opening()
+}
+
+// Types each line, and expects the case's opening and then just these replies.
+fn expect_dialog(level: Level, number: u32, turns: [(Str, Text)]) {
+  var input = "", stdout = "{opening_of(number, level)}\n\n"
+  for (line, reply) in turns {
+    input.add("{line}\n")
+    stdout.add("{reply}\n\n")
+  }
+
+  expect run_command("--level {level} --case {number}", input: input) == CommandResult { stdout }
+}
+
+// What `story` prints in case 11 when only Finn has moved.
+fn finns_story(steps: Str, route: Str) -> Text {
+  "{steps}\n\nRoutes (> walking, < stepping back, = carried):\n"
+    + "  Bram:  Barn\n  Edith: Forge\n  Finn:  {route}"
+}
+
+test "undo returns to a case with its story, its earlier versions and its hints" with scenarios {
+  out = "  1. Finn walks from the Hall to the Gate.\n  2. Finn walks from the Gate to X."
+  back = "  3. Finn steps back from X to the Gate."
+  hint = "  - Somebody must have stepped backward in the prints on"
+  story = finns_story("{out}\n{back}", "Hall > Gate > X < Gate")
+  scenarios.run(main, autostart: false, () => {
+    expect_dialog(:easy, 11, [
+      ("Finn walks to Gate, X", out),
+      ("Finn backs to Gate", back),
+      ("hint", "{hint} Gate→X."),
+      ("new", opening_of(12)),
+      ("undo", "{opening_of(11)}\n\n{story}"),
+      ("hint", "{hint} Gate→X.\n{hint} Forge→Gate."),
+      ("undo", finns_story(out, "Hall > Gate > X")),
+      ("undo", "Your story is empty."),
+      ("undo", "There's nothing to undo."),
+    ])
+  })
+}
+
+test "undo counts a new that reopened the case, and not one that was refused" with scenarios {
+  step = "  1. Finn walks from the Hall to the Gate."
+  scenarios.run(main, autostart: false, () => {
+    expect_dialog(:easy, 11, [
+      ("Finn walks to Gate", step),
+      ("new 11", opening_of(11)),
+      ("new", opening_of(12)),
+      ("Dov walks to Oak", "  1. Dov walks from the Barn to the Oak."),
+      ("new impossible", "A case is easy, medium or hard, with a number from 0 to 4294967295."),
+      ("undo", "Your story is empty."),
+      ("undo", "{opening_of(11)}\n\nYour story is empty."),
+      ("undo", "{opening_of(11)}\n\n{finns_story(step, "Hall > Gate")}"),
+    ])
+  })
+}
