@@ -25,6 +25,7 @@ expect steps_in(each("bram carries back ada to well", "bram carries ada from for
 test "a sentence that turns around partway is refused" {
   line = each(
     "Ada walks to the Oak, then to X, then back to the Oak",
+    "ada walks to oak and back to inn backward",
     "ada walks to oak and back",
     "ada backs to oak and back",
   )
