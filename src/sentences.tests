@@ -38,7 +38,8 @@ test "a sentence that turns around partway is refused" {
 test "no step is written down the other way from how it was told" {
   (forward, backward) = (each(0..3), each(0..3))
   (opening, rider) = each(("Bram walks", none), ("Bram carries Ada", some(ada)))
-  (before, after) = each(("back ", ""), ("backwards ", ""), ("", " backward"))
+  (before, after) = (each("", "back ", "backwards "), each("", " backward"))
+  if before == "" and after == "" { return }
   stops: List<Place> = [:forge, :well, :oak, :gate, :mill]
   var legs = List<Text>(), meant = List<Step>()
   for at in 0..forward + backward {
