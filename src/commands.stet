@@ -30,7 +30,7 @@ pub type Command =
 // Returns none for a blank line. `story` is what the player has told so far.
 pub fn parse(line: Str, case: Case, story: [Step]) -> Command? {
   typed = split(line)
-  match typed {
+  match typed.words {
     [] => none
     ["help" | "?"] => :help
     ["rules"] => :rules
@@ -38,7 +38,7 @@ pub fn parse(line: Str, case: Case, story: [Step]) -> Command? {
     ["map"] => :map(none)
     ["map", size] => :map(read_boot(size, case))
     ["tracks"] => :tracks
-    ["look", ..] => :look(read_view(typed[1..], case))
+    ["look", ..] => :look(read_view(typed.words[1..], case))
     ["erase", steps] => :erase(read_span(steps, story))
     ["move", steps, "before", other] =>
       :move(read_span(steps, story), read_span(other, story).start)
@@ -52,7 +52,7 @@ pub fn parse(line: Str, case: Case, story: [Step]) -> Command? {
     ["hint"] => :hint
     ["nudge"] => :nudge
     ["solution"] => :solution
-    ["new", ..] => :open(read_case_id(typed[1..], case.id))
+    ["new", ..] => :open(read_case_id(typed.words[1..], case.id))
     ["quit" | "exit"] => :quit
     [_, verb, ..] if sentences.is_verb(verb) => {
       :add(sentences.read(typed, case.mystery.people, case.field.places(), story))

@@ -2,7 +2,7 @@
 import ./prose { series }
 import ./story { Gait, Step, whereabouts }
 import ./village { Person, Place }
-import ./words { Mistake, is_short_for, read_place }
+import ./words { Mistake, Typed, is_short_for, read_place }
 
 // This can be typed in again just as it is.
 pub fn tell(step: Step) -> Text {
@@ -54,19 +54,23 @@ table verb_named(word: Str) -> Verb? {
 pub fn is_verb(word: Str) -> Bool { verb_named(word) is not none }
 
 // Reads "WALKER VERB [RIDER] [back] [from PLACE] [to] PLACE…", as the steps that follow `story`.
-pub fn read(typed: [Text], people: [Person], places: [Place], story: [Step]) -> List<Step> {
-  require typed.size >= 2
+pub fn read(typed: Typed, people: [Person], places: [Place], story: [Step]) -> List<Step> {
+  require typed.words.size >= 2
 
-  steps = read_one_way(typed, people, places, story)
-  turn = typed[2..].find_where(means_backward) else return steps
+  words = typed.words
+  steps = read_one_way(words, people, places, story)
+  turn = 2 + (words[2..].find_where(means_backward) else return steps)
 
-  // As in "Ada walks to the Oak backward".
-  ends_in_adverb = typed.last() == "backward" or typed.last() == "backwards"
-  if ends_in_adverb and typed.count(means_backward) == steps.size { return steps }
+  // As in "Ada walks to the Oak backward", but not "to X and back to the Oak backward".
+  ends_in_adverb = words.last() == "backward" or words.last() == "backwards"
+  opens_a_part = typed.pauses_before(turn) and not typed.pauses_before(turn + 1)
+  if ends_in_adverb and words.count(means_backward) == steps.size and not opens_a_part {
+    return steps
+  }
 
   // In "Ada walks to X and back", the words before "back" already tell a forward step.
-  outward = read_one_way(typed[..2 + turn], people, places, story) catch Mistake(_) { List<Step>() }
-  if outward.any(step => step.gait == :forward) or typed.last() == "back" {
+  outward = read_one_way(words[..turn], people, places, story) catch Mistake(_) { List<Step>() }
+  if outward.any(step => step.gait == :forward) or words.last() == "back" {
     fail Mistake {
       message: "A sentence goes all forward or all backward. Tell the way back on a line of its "
         + "own, as in \"Ada backs to Oak\".",

@@ -22,6 +22,12 @@ expect steps_in("Bram carries Ada to the Well backward") == [backs(bram, :forge,
 expect steps_in(each("bram carries back ada to well", "bram carries ada from forge back to well"))
   == [backs(bram, :forge, :well, ada)]
 
+test "an adverb may follow each step, with or without a comma" {
+  (comma, adverb) = (each("", ","), each("back", "backward", "backwards"))
+  expect steps_in("bram walks to well{comma} {adverb}{each(",", " and")} to oak{comma} backward")
+    == [backs(bram, :forge, :well), backs(bram, :well, :oak)]
+}
+
 test "a sentence that turns around partway is refused" {
   line = each(
     "Ada walks to the Oak, then to X, then back to the Oak",

@@ -6,10 +6,29 @@ import ./village { Place }
 // A line that can't be acted on, with what to tell the player.
 pub data Mistake { message: Text }
 
+// A line's words, and the position of the word that follows each comma.
+pub data Typed { words: List<Text> = [], commas: List<Int> = [] }
+
 // A stretch can be typed as it's printed, as in "Oak→X".
-pub fn split(line: Str) -> List<Text> {
-  plain = line.lower_ascii().trim().trim_suffix(".").replace("→", " ").replace(",", " ")
-  plain.words().map(word => printf.replace_control_chars(word)).filter(word => word != "the")
+pub fn split(line: Str) -> Typed {
+  plain = line.lower_ascii().trim().trim_suffix(".").replace("→", " ").replace(",", " , ")
+  var typed = Typed {}
+  for word in plain.words() {
+    match word {
+      "," => typed.commas.push(typed.words.size)
+      "the" => {}
+      else => typed.words.push(printf.replace_control_chars(word))
+    }
+  }
+
+  typed
+}
+
+// Whether one part of a sentence ends just before the word at this position.
+pub fn Typed.pauses_before(self, at: Size) -> Bool {
+  require 0 < at <= @words.size
+
+  at == @words.size or @commas.has(at) or @words[at - 1..=at].any(word => word is "and" | "then")
 }
 
 // Any start of a name will do for it, unless it's a word that a player may mean for itself.
@@ -23,7 +42,7 @@ pub fn read_place(word: Str, places: [Place]) -> Place {
   fail Mistake { message: "There's no \"{word}\" on this map. It has {series(titles)}." }
 }
 
-expect split("  Look THE Oak→X, now. ") == ["look", "oak", "x", "now"]
+expect split("  Look THE Oak→X, now. ") == Typed { words: ["look", "oak", "x", "now"], commas: [3] }
 expect Place.all.all(place => read_place(place.name[..1], Place.all) == place)
 
 expect read_place("mill", [:oak, :inn]) fails Mistake {
