@@ -56,6 +56,9 @@ fn expect_dialog(level: Level, number: u32, turns: [(Str, Text)]) {
   expect run_command("--level {level} --case {number}", input: input) == CommandResult { stdout }
 }
 
+const finns_way_out =
+  "  1. Finn walks from the Hall to the Gate.\n  2. Finn walks from the Gate to X."
+
 // What `story` prints in case 11 when only Finn has moved.
 fn finns_story(steps: Str, route: Str) -> Text {
   "{steps}\n\nRoutes (> walking, < stepping back, = carried):\n"
@@ -63,19 +66,18 @@ fn finns_story(steps: Str, route: Str) -> Text {
 }
 
 test "undo returns to a case with its story, its earlier versions and its hints" with scenarios {
-  out = "  1. Finn walks from the Hall to the Gate.\n  2. Finn walks from the Gate to X."
   back = "  3. Finn steps back from X to the Gate."
   hint = "  - Somebody must have stepped backward in the prints on"
-  story = finns_story("{out}\n{back}", "Hall > Gate > X < Gate")
+  story = finns_story("{finns_way_out}\n{back}", "Hall > Gate > X < Gate")
   scenarios.run(main, autostart: false, () => {
     expect_dialog(:easy, 11, [
-      ("Finn walks to Gate, X", out),
+      ("Finn walks to Gate, X", finns_way_out),
       ("Finn backs to Gate", back),
       ("hint", "{hint} Gate→X."),
       ("new", opening_of(12)),
       ("undo", "{opening_of(11)}\n\n{story}"),
       ("hint", "{hint} Gate→X.\n{hint} Forge→Gate."),
-      ("undo", finns_story(out, "Hall > Gate > X")),
+      ("undo", finns_story(finns_way_out, "Hall > Gate > X")),
       ("undo", "Your story is empty."),
       ("undo", "There's nothing to undo."),
     ])
@@ -94,6 +96,51 @@ test "undo counts a new that reopened the case, and not one that was refused" wi
       ("undo", "Your story is empty."),
       ("undo", "{opening_of(11)}\n\nYour story is empty."),
       ("undo", "{opening_of(11)}\n\n{finns_story(step, "Hall > Gate")}"),
+    ])
+  })
+}
+
+test "each stretch that's named is one step, wherever the walker is" with scenarios {
+  scenarios.run(main, autostart: false, () => {
+    expect_dialog(:easy, 11, [
+      ("Edith walks Well→Barn", "  1. Edith walks from the Well to the Barn."),
+      (
+        "Finn backs Gate→X, Hall→Gate",
+        "  2. Finn steps back from X to the Gate.\n  3. Finn steps back from the Gate to the Hall.",
+      ),
+      ("Finn backs X→Gate", "  4. Finn steps back from X to the Gate."),
+      ("Bram backs Hall→Well", "  5. Bram steps back from the Hall to the Well."),
+      ("Bram walks X→Gate", "  6. Bram walks from X to the Gate."),
+      ("clear", "Your story is empty."),
+      ("Finn walks Hall→Gate→X", finns_way_out),
+    ])
+  })
+}
+
+test "case 11 can be solved by naming its stretches" with scenarios {
+  solved = """
+    SOLVED. Your story leaves this very snow, print for print.
+
+    You knock at the Forge, and there is Finn, sooty to the elbows, and putting
+    the last shine on a wedding ring.
+
+    Type "new" for another case, or "new medium" or "new hard".
+    """
+  scenarios.run(main, autostart: false, () => {
+    expect_dialog(:easy, 11, [
+      ("Finn walks Hall→Gate, Gate→X", finns_way_out),
+      ("Finn backs Gate→X", "  3. Finn steps back from X to the Gate."),
+      (
+        "Edith walks Forge→Well, then Well→Barn",
+        "  4. Edith walks from the Forge to the Well.\n  5. Edith walks from the Well to the Barn.",
+      ),
+      ("Edith carries Bram Barn→Forge", "  6. Edith carries Bram from the Barn to the Forge."),
+      ("Edith walks Forge→Gate", "  7. Edith walks from the Forge to the Gate."),
+      (
+        "Edith carries Finn back Forge→Gate",
+        "  8. Edith carries Finn back from the Gate to the Forge.",
+      ),
+      ("submit", solved),
     ])
   })
 }
