@@ -3,7 +3,7 @@ import ./generator { CaseId }
 import ./map_reader { expect_map_shows }
 import ./samples { ada, bram, elopement, elopement_case, elopement_snow, line }
 import ./sentences
-import ./story { Step }
+import ./story { Gait, Step }
 import ./village { Place }
 
 // The reply to the last of these lines.
@@ -47,6 +47,65 @@ test "routes can be told one at a time, and then put in order" {
     == tell_all(elopement(), [ada, bram])
   expect reply(routes + ["erase 3-6"]) == tell_all(elopement()[..2], [ada, bram])
   expect reply(routes + ["clear", "undo"]) == reply(routes + ["story"])
+}
+
+// The places on the elopement's map.
+type Spot = Place where it is :inn | :oak | :x | :forge | :well | :mill
+
+test "a sentence of stretches adds one step for each, and no other" (
+  start: Spot,
+  pairs: List<(Spot, Spot)>,
+  gait: Gait,
+  carries: Bool,
+) {
+  var game = Game.new(elopement_case())
+  _ = game.respond("bram walks to {start}")
+  earlier = game.current.notebook.steps
+
+  var meant = List<Step>()
+  for (first, second) in pairs {
+    var step = Step { walker: bram, from: first, to: second, gait }
+    if carries { step.rider = ada }
+    for stretch in elopement_snow().stretches {
+      if gait == :backward and stretch.line.touches(first) and stretch.line.touches(second) {
+        step = Step { ..step, from: stretch.line.toe, to: stretch.line.heel }
+      }
+    }
+
+    meant.push(step)
+  }
+
+  if pairs.any(((first, second)) => first == second) { meant.clear() }
+  verb = if carries { "carries Ada" } else { "walks" }
+  adverb = if gait == :backward { "back" } else { "" }
+  for (lead, arrow, joint) in [
+    ("", "→", ", "),
+    ("from", " → the ", " and then "),
+    ("to", "→", " "),
+  ] {
+    named = pairs.map(((first, second)) => "{first.title}{arrow}{second.title}")
+    _ = game.respond("Bram {verb} {adverb} {lead} {named.join(joint)}.")
+    expect game.current.notebook.steps == earlier + meant
+    if not meant.is_empty() { _ = game.respond("undo") }
+  }
+}
+
+test "any other arrow is passed over going forward, and refused going backward" {
+  route = each(
+    "Well→Oak→X",
+    "Well, Oak→X",
+    "Well→Oak, X",
+    "Well Inn→Oak X",
+    "Inn Well→Oak→X",
+    "from Well to Oak→X",
+    "→Well",
+    "→Well→Oak",
+    "Well→",
+    "Well → then Oak",
+  )
+  verb = each("walks", "carries Ada")
+  expect reply(["Bram {verb} {route}"]) == reply(["Bram {verb} {route.replace("→", " ")}"])
+  expect reply(["Bram {verb} back {route}", "story"]) == "Your story is empty."
 }
 
 type Number = Int where 1 <= it <= 7
