@@ -17,6 +17,7 @@
 7. The map shows the snow that my story is checked against.
 8. A hint or a nudge never misleads me.
 9. `undo` can bring back any story that `new` put away, just as I left it.
+10. A sentence that names only stretches writes down one step for each, and no other.
 
 ## Other rules that a player would notice
 The game's `rules` and `help` pages (src/guide.stet) give the rules of the snow and the commands.
@@ -29,7 +30,8 @@ The game's `rules` and `help` pages (src/guide.stet) give the rules of the snow 
 - Any step can be written down, even an impossible one, so that routes can be told first and ordered later.
 - Any start of a name will do for it, except "in" and "for".
 - A sentence goes all forward or all backward. One that turns around, as in "to X and back to the Oak", is refused.
-- In a sentence, "Gate→X" is the route "Gate, X". So stepping back along that stretch is "backs to Gate", and not "backs Gate→X".
+- Where all of a sentence's places come in pairs joined by an arrow, each pair is one step, in the order typed, wherever the walker is. Forward, it goes from the first place to the second. Backward, it goes from toe to heel of the snow's stretch between them, or from the first to the second if there's none. Such a sentence is refused if a pair names one place twice.
+- Any other sentence with an arrow, such as one with "Hall→Gate→X", "Hall, Gate→X" or "→Gate→X", is a route if it goes forward, and is refused if it goes backward. A refused sentence adds no step.
 - A sketch names the tracks that it can't draw: those off the map, and a second one along a stretch. Only `submit` and `nudge` say whether each step is possible.
 - A refusal lists impossible steps if there are any, or else differences in the snow, or else who's left outdoors and which clues are contradicted.
 - A long route, or rarely a row of `tracks`, is wider than 80 columns, and is left for the terminal to wrap.

@@ -51,6 +51,9 @@ often as you like. If you're stuck, there are `hint`, `nudge` and `solution`. Th
     Edith carries Finn back to the Forge
     submit
 
+A sentence can also name stretches as the game prints them, as in `Finn backs Gate→X`. `new` opens
+another case, and `undo` brings back the one before it.
+
 ## How sure it is
 
 **Proved,** for every case and every story (src/judge.stet): a story is accepted exactly when all of these hold.
@@ -92,5 +95,6 @@ making a case ever finishes, or that the game can't stop on one of its own check
   first clue, that each later clue is needed, that everyone leaves home and that someone is carried.
 - A level and a number always give the same case. Three are pinned in full in src/golden/, and 76 by
   checksums in test/same_cases.sh.
+- A sentence that names only stretches writes down one step for each, and no other.
 - Reading what you type, including which steps a number names, and the wording of clues, hints and replies.
 - Which facts are offered as hints, and that following the nudges solves a case.

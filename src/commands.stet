@@ -55,7 +55,7 @@ pub fn parse(line: Str, case: Case, story: [Step]) -> Command? {
     ["new", ..] => :open(read_case_id(typed.words[1..], case.id))
     ["quit" | "exit"] => :quit
     [_, verb, ..] if sentences.is_verb(verb) => {
-      :add(sentences.read(typed, case.mystery.people, case.field.places(), story))
+      :add(sentences.read(typed, case.mystery, case.field.places(), story))
     }
     else => fail Mistake { message: "I didn't follow that. Type \"help\" to see what you can say." }
   }

@@ -12,6 +12,7 @@ pub const help = """
     Ada walks to Oak, X        from wherever your story has left her
     Ada walks from Oak to X    or from where you say
     Ada backs to Oak           backward, in her own prints
+    Ada backs Oak→X, Inn→Oak   one step for each stretch, wherever she is
     Bram carries Ada to Mill
     Bram carries Ada back to Well
     b c a back w               initials will do for people, verbs and places

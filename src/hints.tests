@@ -62,7 +62,7 @@ test "typing in each nudge solves a case, and a step that's told twice is pointe
   Case { mystery, truth, .. } = generate(CaseId { level: each(Level.all), number: 2 })
   var story = List<Step>()
   while nudge(mystery, story).cut_text("This could come next: ").1 is some(sentence) {
-    story.extend(read(split(sentence), mystery.people, Place.all, story))
+    story.extend(read(split(sentence), mystery, Place.all, story))
     expect story.size <= truth.size  // Nudges take a shortest way.
   }
 

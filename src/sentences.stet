@@ -1,6 +1,8 @@
 // Steps as sentences, such as "Bram carries Ada back from the Oak to the Well".
+import ./mystery { Mystery }
 import ./prose { series }
-import ./story { Gait, Step, whereabouts }
+import ./snow { Snow }
+import ./story { Gait, Line, Step, whereabouts }
 import ./village { Person, Place }
 import ./words { Mistake, Typed, is_short_for, read_place }
 
@@ -54,67 +56,149 @@ table verb_named(word: Str) -> Verb? {
 pub fn is_verb(word: Str) -> Bool { verb_named(word) is not none }
 
 // Reads "WALKER VERB [RIDER] [back] [from PLACE] [to] PLACE…", as the steps that follow `story`.
-pub fn read(typed: Typed, people: [Person], places: [Place], story: [Step]) -> List<Step> {
+// In place of that route, a sentence may name stretches, as "PLACE→PLACE…".
+pub fn read(typed: Typed, mystery: Mystery, places: [Place], story: [Step]) -> List<Step> {
   require typed.words.size >= 2
 
-  words = typed.words
-  steps = read_one_way(words, people, places, story)
-  turn = 2 + (words[2..].find_where(means_backward) else return steps)
-
-  // As in "Ada walks to the Oak backward", but not "to X and back to the Oak backward".
-  ends_in_adverb = words.last() == "backward" or words.last() == "backwards"
-  opens_a_part = typed.pauses_before(turn) and not typed.pauses_before(turn + 1)
-  if ends_in_adverb and words.count(means_backward) == steps.size and not opens_a_part {
-    return steps
+  sentence = Sentence.new(typed, mystery.people)
+  steps = if sentence.names_only_stretches {
+    sentence.along_stretches(places, mystery.snow)
+  } else {
+    sentence.along_route(places, story)
   }
 
-  // In "Ada walks to X and back", the words before "back" already tell a forward step.
-  outward = read_one_way(words[..turn], people, places, story) catch Mistake(_) { List<Step>() }
-  if outward.any(step => step.gait == :forward) or words.last() == "back" {
+  if turns_around(typed, steps.size, mystery.people, places, story) {
     fail Mistake {
       message: "A sentence goes all forward or all backward. Tell the way back on a line of its "
         + "own, as in \"Ada backs to Oak\".",
     }
   }
 
+  // Going backward, an arrow could show the way that the toes point or the way that the walker
+  // goes.
+  if sentence.gait == :backward
+      and not typed.arrows.is_empty()
+      and not sentence.names_only_stretches {
+    fail Mistake {
+      message: "To step backward, name each stretch by itself, as in \"Ada backs Oak→X, Inn→Oak\", "
+        + "or use no arrows, as in \"Ada backs to Oak, Inn\".",
+    }
+  }
+
   steps
 }
 
+fn turns_around(
+  typed: Typed,
+  step_count: Size,
+  people: [Person],
+  places: [Place],
+  story: [Step],
+) -> Bool {
+  require typed.words.size >= 2
+
+  words = typed.words
+  turn = 2 + (words[2..].find_where(means_backward) else return false)
+
+  // As in "Ada walks to the Oak backward", but not "to X and back to the Oak backward".
+  ends_in_adverb = words.last() == "backward" or words.last() == "backwards"
+  opens_a_part = typed.pauses_before(turn) and not typed.pauses_before(turn + 1)
+  if ends_in_adverb and words.count(means_backward) == step_count and not opens_a_part {
+    return false
+  }
+
+  // In "Ada walks to X and back", the words before "back" already tell a forward step.
+  opening = Typed { words: words[..turn] }
+  outward = Sentence.new(opening, people).along_route(places, story) catch Mistake(_) {
+    List<Step>()
+  }
+
+  outward.any(step => step.gait == :forward) or words.last() == "back"
+}
+
+// `way` is the words that say where the walker goes.
+type Sentence {
+  walker: Person,
+  gait: Gait,
+  rider: Person?,
+  way: List<Text>,
+  names_only_stretches: Bool,
+}
+
 // A "back" anywhere in the sentence applies to every step.
-fn read_one_way(typed: [Text], people: [Person], places: [Place], story: [Step]) -> List<Step> {
-  require typed.size >= 2
+fn Sentence.new(typed: Typed, people: [Person]) -> Sentence {
+  require typed.words.size >= 2
 
-  walker = read_person(typed[0], people)
-  verb = verb_named(typed[1])
-  gait: Gait = if verb == :backs or typed.any(means_backward) { :backward } else { :forward }
-  var rest =
-    typed[2..].filter(word => not means_backward(word) and word is not "to" | "then" | "and")
-  rider: Person? = if verb == :carries { read_person(next_word(edit rest), people) } else { none }
+  words = typed.words
+  walker = read_person(words[0], people)
+  verb = verb_named(words[1])
+  gait: Gait = if verb == :backs or words.any(means_backward) { :backward } else { :forward }
+  var unread = List<Int>()
+  for at in 2..words.size {
+    if not means_backward(words[at]) and words[at] is not "to" | "then" | "and" { unread.push(at) }
+  }
 
-  var here = whereabouts(story, walker)
+  rider: Person? = if verb == :carries {
+    read_person(words[next(edit unread)], people)
+  } else {
+    none
+  }
+
+  named = unread.filter(at => words[at] != "from")
+  paired = typed.arrows.flat_map(at => [at - 1, at])
+  Sentence {
+    walker,
+    gait,
+    rider,
+    way: unread.map(at => words[at]),
+    names_only_stretches: not paired.is_empty() and named == paired,
+  }
+}
+
+fn Sentence.along_stretches(self, places: [Place], snow: Snow) -> List<Step> {
+  ends = @way.filter(word => word != "from").map(word => read_place(word, places))
+  ends.chunks(2).map(pair => @step_between(pair[0], pair[1], snow))
+}
+
+fn Sentence.step_between(self, first: Place, second: Place, snow: Snow) -> Step {
+  if first == second {
+    fail Mistake { message: "A stretch joins two different places, as in \"Oak→X\"." }
+  }
+
+  is_reversed =
+    @gait == :backward and snow.stretch_on(Line { heel: first, toe: second }) is not none
+  if is_reversed { @step(second, first) } else { @step(first, second) }
+}
+
+fn Sentence.along_route(self, places: [Place], story: [Step]) -> List<Step> {
+  var rest = copy @way, here = whereabouts(story, @walker)
   if rest is ["from", ..] {
     _ = rest.remove(0)
-    here = read_place(next_word(edit rest), places)
+    here = read_place(next(edit rest), places)
   }
 
   // A route may name the place that it starts from.
   var steps = List<Step>()
   for word in rest {
     to = read_place(word, places)
-    if to != here { steps.push(Step { walker, from: here, to, gait, rider }) }
+    if to != here { steps.push(@step(here, to)) }
     here = to
   }
 
   if steps.is_empty() {
-    fail Mistake { message: "Where does {walker} go from {here}?" }
+    fail Mistake { message: "Where does {@walker} go from {here}?" }
   }
 
   steps
 }
 
+fn Sentence.step(self, from: Place, to: Place) -> Step {
+  Step { walker: @walker, from, to, gait: @gait, rider: @rider }
+}
+
 fn means_backward(word: Str) -> Bool { word is "back" | "backward" | "backwards" }
 
-fn next_word(edit rest: List<Text>) -> Text {
+fn next<T>(edit rest: List<T>) -> T {
   if rest.is_empty() {
     fail Mistake { message: "That sentence stops short. \"help\" has examples." }
   }

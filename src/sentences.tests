@@ -1,7 +1,7 @@
-import ./samples { ada, backs, bram, elopement, walks }
+import ./samples { ada, backs, bram, elopement, elopement_mystery, walks }
 import ./words { split }
 
-fn steps_in(line: Str) -> List<Step> { read(split(line), [ada, bram], Place.all, []) }
+fn steps_in(line: Str) -> List<Step> { read(split(line), elopement_mystery(), Place.all, []) }
 
 test "a step that's told reads back the same" (from: Place, to: Place, gait: Gait, carries: Bool) {
   if from == to { return }
@@ -12,7 +12,8 @@ test "a step that's told reads back the same" (from: Place, to: Place, gait: Gai
 test "a route starts where the walker is, whether or not it says so" {
   line = each("Ada walks to the Oak, then to X.", "ada walks inn oak x", "a w o x")
   expect steps_in(line) == elopement()[..2]
-  expect read(split("ada backs oak"), [ada], Place.all, elopement()[..2]) == [backs(ada, :x, :oak)]
+  expect read(split("ada backs oak"), elopement_mystery(), Place.all, elopement()[..2])
+    == [backs(ada, :x, :oak)]
 }
 
 expect steps_in("b b b") == [backs(bram, :forge, :barn)]
@@ -46,22 +47,36 @@ test "no step is written down the other way from how it was told" {
   (opening, rider) = each(("Bram walks", none), ("Bram carries Ada", some(ada)))
   (before, after) = (each("", "back ", "backwards "), each("", " backward"))
   if before == "" and after == "" { return }
-  stops: List<Place> = [:forge, :well, :oak, :gate, :mill]
+  (start, names_stretches) = each(("", false), ("from the Forge ", false), ("", true))
+  stops: List<Place> = [:forge, :oak, :well, :gate, :mill]  // No prints point along these.
   var legs = List<Text>(), meant = List<Step>()
   for at in 0..forward + backward {
     (from, to) = (stops[at], stops[at + 1])
     gait: Gait = if at < forward { :forward } else { :backward }
-    legs.push(if gait == :forward { "to {to}" } else { "{before}to {to}{after}" })
+    leg = if names_stretches { "{from}→{to}" } else { "to {to}" }
+    legs.push(if gait == :forward { leg } else { "{before}{leg}{after}" })
     meant.push(Step { walker: bram, from, to, gait, rider })
   }
 
   if meant.is_empty() { return }
-  line = "{opening} {each("", "from the Forge ")}{legs.join(each(", ", ", then ", " and "))}"
+  line = "{opening} {start}{legs.join(each(", ", ", then ", " and "))}"
   if forward == 0 or backward == 0 {
     expect steps_in(line) == meant
   } else {
     expect steps_in(line) fails Mistake { .. }
   }
+}
+
+expect steps_in("ada walks from Inn→Oak, then from Oak→X") == elopement()[..2]
+expect steps_in("a c b→f") == [walks(ada, :inn, :forge, bram)]
+
+expect steps_in(each("ada walks Oak→o", "ada backs Oak→X, Inn→Inn")) fails Mistake {
+  message: "A stretch joins two different places, as in \"Oak→X\".",
+}
+
+expect steps_in(each("ada backs Inn→Oak→X", "ada walks to Oak→ backward")) fails Mistake {
+  message: "To step backward, name each stretch by itself, as in \"Ada backs Oak→X, Inn→Oak\", or "
+    + "use no arrows, as in \"Ada backs to Oak, Inn\".",
 }
 
 expect steps_in(each("ada walks", "ada walks inn")) fails Mistake {

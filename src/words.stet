@@ -6,16 +6,17 @@ import ./village { Place }
 // A line that can't be acted on, with what to tell the player.
 pub data Mistake { message: Text }
 
-// A line's words, and the position of the word that follows each comma.
-pub data Typed { words: List<Text> = [], commas: List<Int> = [] }
+// A line's words, and the position of the word that follows each comma and each arrow.
+pub data Typed { words: List<Text> = [], commas: List<Int> = [], arrows: List<Int> = [] }
 
 // A stretch can be typed as it's printed, as in "Oak→X".
 pub fn split(line: Str) -> Typed {
-  plain = line.lower_ascii().trim().trim_suffix(".").replace("→", " ").replace(",", " , ")
+  plain = line.lower_ascii().trim().trim_suffix(".").replace("→", " → ").replace(",", " , ")
   var typed = Typed {}
   for word in plain.words() {
     match word {
       "," => typed.commas.push(typed.words.size)
+      "→" => typed.arrows.push(typed.words.size)
       "the" => {}
       else => typed.words.push(printf.replace_control_chars(word))
     }
@@ -42,7 +43,9 @@ pub fn read_place(word: Str, places: [Place]) -> Place {
   fail Mistake { message: "There's no \"{word}\" on this map. It has {series(titles)}." }
 }
 
-expect split("  Look THE Oak→X, now. ") == Typed { words: ["look", "oak", "x", "now"], commas: [3] }
+expect split("  Look THE Oak→X, now. ")
+  == Typed { words: ["look", "oak", "x", "now"], commas: [3], arrows: [2] }
+
 expect Place.all.all(place => read_place(place.name[..1], Place.all) == place)
 
 expect read_place("mill", [:oak, :inn]) fails Mistake {
