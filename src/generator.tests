@@ -27,6 +27,14 @@ test "the same number gives the same case, and the next gives another" {
   expect generate(CaseId { level: :easy, number: 8 }).mystery != case.mystery
 }
 
+test "the footprints end at X in hard case 29" {
+  set_time_limit(120s)
+  Mystery { missing, snow, .. } = generate(CaseId { level: :hard, number: 29 }).mystery
+  lines =
+    snow.stretches.filter(stretch => stretch.boot == missing.boot).map(stretch => stretch.line)
+  expect lines.count(line => line.toe == :x) > lines.count(line => line.heel == :x)
+}
+
 const golden = embed "golden/"
 
 // Players pass case numbers on, so only the wording in these files may ever change.
