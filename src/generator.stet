@@ -92,6 +92,7 @@ pub spec fn needs_crossings(mystery: Mystery) -> Bool {
 pub fn generate(id: CaseId) -> Case {
   claim accepts(result.mystery, result.truth)
   claim result.is_laid_out_truly()
+  claim result.mystery.has_prints_ending_at_x()
   claim result.is_settled()
   claim needs_backward_step(result.mystery) and needs_crossings(result.mystery)
 

@@ -25,6 +25,14 @@ pub fn Mystery.sights_no_stranger(self) -> Bool {
   })
 }
 
+// Someone else in the same size may pass through X, so a line stops there only if more go in than
+// come out.
+pub fn Mystery.has_prints_ending_at_x(self) -> Bool {
+  in_size = @snow.stretches.filter(stretch => stretch.boot == @missing.boot)
+  in_size.count(stretch => stretch.line.toe == :x)
+    > in_size.count(stretch => stretch.line.heel == :x)
+}
+
 pub fn Mystery.without_crossings(self) -> Mystery {
   Mystery { ..self, snow: Snow { ..@snow, crossings: [] } }
 }

@@ -3,6 +3,7 @@
 import /src/generator { Case, CaseId, Level, generate }
 import /src/mystery { Clue, Mystery }
 import /src/solver { endings }
+import /src/survey { tracks }
 import /src/story { whereabouts }
 
 // These numbers are the documents', and not the generator's.
@@ -19,6 +20,9 @@ table cases_to_try(level: Level) -> u32 {
   :medium => 30
   :hard   => 15
 }
+
+// For these hard cases, the first puzzle that's invented has no prints that stop at X.
+const second_tries: List<u32> = [29, 128, 231, 346, 442, 499, 504, 842, 964, 998, 19207]
 
 fn broken_rules(case: Case) -> List<Str> {
   Case { id, mystery, truth, .. } = case
@@ -41,6 +45,7 @@ fn broken_rules(case: Case) -> List<Str> {
       "the missing walker's prints lead to X",
       truth.any(step => step.walker == missing and step.gait == :forward and step.to == :x),
     ),
+    ("a line of prints in that size stops at X", lines_stopping_at_x(mystery) > 0),
     ("the first clue", evidence.first() == :absent(missing, missing.home)),
     ("there's another clue", evidence.size >= 2),
     ("each later clue is needed", not has_spare_clue(mystery)),
@@ -56,6 +61,19 @@ fn broken_rules(case: Case) -> List<Str> {
   rules.filter(rule => not rule.1).map(rule => rule.0)
 }
 
+// Counts them as a player would, from the table of tracks.
+fn lines_stopping_at_x(mystery: Mystery) -> Int {
+  var count = 0
+  for row in tracks(mystery.snow).lines() {
+    if row.words().list() is [name, size, ..] and size == "{mystery.missing.boot}" {
+      if name.ends_with("→X") { count += 1 }
+      if name.starts_with("X→") { count -= 1 }
+    }
+  }
+
+  count
+}
+
 fn has_spare_clue(mystery: Mystery) -> Bool {
   for at in 1..mystery.evidence.size {
     var weaker = copy mystery
@@ -69,7 +87,9 @@ fn has_spare_clue(mystery: Mystery) -> Bool {
 fn main() -> u8 {
   var exit_code: u8 = 0
   for level in Level.all {
-    for number in 0..cases_to_try(level) {
+    var numbers = List.filled_by(cases_to_try(level), number => u32(number))
+    if level == :hard { numbers.extend(second_tries) }
+    for number in numbers {
       for rule in broken_rules(generate(CaseId { level, number })) {
         Console.print("{level} case {number} breaks a rule: {rule}")
         exit_code = 1
