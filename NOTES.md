@@ -5,7 +5,6 @@
 - **What counts as evidence?** Taken as true facts beside the tracks, such as a dropped scarf or someone seen at a window.
 - **May someone walk backward over fresh snow?** Taken as no: the spec only has them step back in their own prints.
 - **May someone step backward while carrying?** Taken as yes, and it deepens the prints.
-- **Must a line of prints be seen to stop at X?** Taken as no. The missing walker's prints lead there, but in a few hard cases, such as 19207, someone in the same size walks on from X. Ruling those out would change cases that players may have passed on.
 
 ## Rules that must always hold
 1. An accepted story accounts for every print, and invents none.
@@ -18,10 +17,11 @@
 8. A hint or a nudge never misleads me.
 9. `undo` can bring back any story that `new` put away, just as I left it.
 10. A sentence that names only stretches writes down one step for each, and no other.
+11. In every case, a line of prints in the missing walker's size stops at X: more such stretches point into X than out of it.
 
 ## Other rules that a player would notice
 The game's `rules` and `help` pages (src/guide.stet) give the rules of the snow and the commands.
-- A level and a number from 0 to 4294967295 always give the same case. `new` alone opens the next number.
+- A level and a number from 0 to 4294967295 always give the same case, since players pass them on. `new` alone opens the next number.
 - `new` asks nothing. Once the open case has no change left to take back, `undo` returns to the case before it, with its story, that story's earlier versions and the hints given, and prints its opening and its story. This goes back through every `new` that wasn't refused, even one that reopened the same case.
 - Easy cases have 3 people and 6 to 8 stretches, medium ones 4 and 9 to 11, and hard ones 4 and 12 to 14. A hard one can take a few seconds to make.
 - The first clue is always that the missing walker isn't at home. There's at least one more, and each of those is needed to settle the ending.

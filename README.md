@@ -86,14 +86,16 @@ These proofs stop short of the words that you type and read, and of the drawn ma
 making a case ever finishes, or that the game can't stop on one of its own checks.
 
 **Checked each time a case is made:** its true story is accepted, so it can be solved and its clues are true.
+More stretches in the missing walker's size point into X than out of it, or else another case is made.
+It's proved that no case gets past either check.
 
 **Only tested:**
 - The map shows the snow that's judged. The tests read drawn maps back, character by character.
 - A sketch draws or names every track that your story leaves.
 - Tracks run between their places, and cross at right angles.
-- On 145 cases (test/case_rules.stet): each level's counts of people, boot sizes and stretches, the
+- On 156 cases (test/case_rules.stet): each level's counts of people, boot sizes and stretches, the
   first clue, that each later clue is needed, that everyone leaves home and that someone is carried.
-- A level and a number always give the same case. Three are pinned in full in src/golden/, and 76 by
+- A level and a number always give the same case. Three are pinned in full in src/golden/, and 87 by
   checksums in test/same_cases.sh.
 - A sentence that names only stretches writes down one step for each, and no other.
 - Reading what you type, including which steps a number names, and the wording of clues, hints and replies.

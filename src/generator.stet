@@ -99,6 +99,9 @@ pub fn generate(id: CaseId) -> Case {
   var rng = random.stream(id.number, Int(id.level))
   loop {
     case = attempt(id, edit rng) else continue
+
+    // Giving up any earlier would leave `rng` in another state, and change cases that are sound.
+    if not case.mystery.has_prints_ending_at_x() { continue }
     if not accepts(case.mystery, case.truth) { panic("a night fits its own snow and evidence") }
     return case
   }

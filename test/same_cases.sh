@@ -4,7 +4,7 @@
 set -e
 
 pin() {
-  sum=$(for number in $(seq 0 "$2") 4294967295; do
+  sum=$(for number in $2; do
     echo solution | "$PROGRAM" --level "$1" --case "$number"
   done | cksum)
   if [ "$sum" != "$3" ]; then
@@ -13,6 +13,9 @@ pin() {
   fi
 }
 
-pin easy 40 '3308046746 120611'
-pin medium 20 '1263062950 76826'
-pin hard 10 '3306173685 47641'
+pin easy "$(seq 0 40) 4294967295" '3308046746 120611'
+pin medium "$(seq 0 20) 4294967295" '1263062950 76826'
+pin hard "$(seq 0 10) 4294967295" '3306173685 47641'
+
+# For these, the first puzzle that's invented is passed over, since no prints stop at X.
+pin hard '29 128 231 346 442 499 504 842 964 998 19207' '1829102422 44395'
