@@ -144,3 +144,50 @@ test "case 11 can be solved by naming its stretches" with scenarios {
     ])
   })
 }
+
+test "a wide route in the solution is broken before a sign" with scenarios {
+  routes = """
+    Routes (> walking, < stepping back, = carried):
+      Ada:   Inn > Stile > X < Stile = Pond = Dairy
+      Bram:  Dairy > Pond > Stile < Pond < Dairy > Stile > Barn < Stile < Pond
+             > Forge
+      Cora:  Barn = Stile = Pond > Barn
+    """
+  scenarios.run(main, autostart: false, () => {
+    expect run_command("--case 220", input: "solution\n").stdout.contains("\n\n{routes}\n\n")
+  })
+}
+
+test "a wide route in the story is broken as often as it takes" with scenarios {
+  input = """
+    Finn walks to Gate, X, Well, Barn, Forge, Gate, X, Well, Barn, Forge
+    Finn walks from Hall to Gate, X, Well, Barn, Forge, Gate, X, Well, Barn, Forge, Hall
+    story
+    """
+  route = """
+    Hall > Gate > X > Well > Barn > Forge > Gate > X > Well > Barn > Forge
+             ?? Hall > Gate > X > Well > Barn > Forge > Gate > X > Well > Barn
+             > Forge > Hall
+    """
+  ending = finns_story(" 21. Finn walks from the Forge to the Hall.", route)
+  scenarios.run(main, autostart: false, () => {
+    expect run_command("--case 11", input: input).stdout.ends_with("{ending}\n\n")
+  })
+}
+
+test "a wide row of tracks is broken after a comma" with scenarios {
+  rows = """
+    Heel→toe     Size  Depth    Lies on top of
+    Lodge→Well   5     shallow  Dairy→Cairn
+    Cairn→Oak    7     shallow
+    Inn→Cairn    7     shallow
+    Oak→X        7     shallow
+    Cairn→Lodge  8     shallow
+    Dairy→Cairn  8     shallow
+    Lodge→Dairy  8     deep
+    Hall→Oak     9     shallow
+    Oak→Lodge    9     deep     Oak→X, Cairn→Oak, Cairn→Lodge, Lodge→Well,
+                                Lodge→Dairy
+    """
+  scenarios.run(main, autostart: false, () => expect_dialog(:medium, 17, [("tracks", rows)]))
+}
