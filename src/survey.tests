@@ -1,4 +1,5 @@
 import ./samples { ada, elopement_mystery, elopement_snow, line }
+import ./snow { Crossing }
 
 test "the briefing gives the cast and the evidence" {
   mystery = Mystery {
@@ -32,6 +33,27 @@ test "the table of tracks doesn't give away the order that they were walked in" 
     Oak→Mill    9     deep
     Well→Oak    9     shallow
     """
+}
+
+test "a row of tracks fills lines of 80 columns, and breaks only after a comma" (
+  stretch: Stretch,
+  first: Line,
+  others: List<Line>,
+) {
+  below = others.repeat(3) + [first]
+  crossings = below.map(under => Crossing { top: stretch.line, under })
+  page = tracks(Snow { stretches: [stretch], crossings })
+  (heading, some(row)) = page.cut('\n') else panic("the table has a heading")
+  margin = " ".repeat(heading.trim_suffix("Lies on top of").char_count())
+  names = below.map(under => "{under}").join(", ")
+  unbroken = row.replace(",\n{margin}", ", ")
+  expect unbroken.strip_suffix(names)?.char_count() == margin.size
+
+  lines = row.lines()
+  expect lines.all(text => text.char_count() <= 80)
+  for at in 1..lines.size {
+    expect "{lines[at - 1]} {lines[at].trim().cut(' ').0}".char_count() > 80
+  }
 }
 
 test "looking at a place, at a stretch and at clean snow" {

@@ -1,5 +1,6 @@
 // Checks what NOTES.md and README.md say of every case, on more cases than a plain test has time
 // for.
+import /src/game { Game }
 import /src/generator { Case, CaseId, Level, generate }
 import /src/mystery { Clue, Mystery }
 import /src/solver { endings }
@@ -57,6 +58,7 @@ fn broken_rules(case: Case) -> List<Str> {
       endings(Mystery { ..mystery, evidence: evidence + all_crisp }).is_empty(),
     ),
     ("the crossings are needed", endings(uncrossed).any(ending => ending.place != hiding_place)),
+    ("its pages fit in 80 columns", has_tidy_pages(case)),
   ]
   rules.filter(rule => not rule.1).map(rule => rule.0)
 }
@@ -72,6 +74,16 @@ fn lines_stopping_at_x(mystery: Mystery) -> Int {
   }
 
   count
+}
+
+fn has_tidy_pages(case: Case) -> Bool {
+  var game = Game.new(case)
+  for command in ["case", "map", "tracks", "look x", "sketch", "submit", "solution"] {
+    page = game.respond(command) else panic("only a blank line has no reply")
+    if page.lines().any(line => line.char_count() > 80 or line.ends_with(" ")) { return false }
+  }
+
+  true
 }
 
 fn has_spare_clue(mystery: Mystery) -> Bool {
