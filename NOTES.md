@@ -34,4 +34,4 @@ The game's `rules` and `help` pages (src/guide.stet) give the rules of the snow 
 - Any other sentence with an arrow, such as one with "Hall→Gate→X", "Hall, Gate→X" or "→Gate→X", is a route if it goes forward, and is refused if it goes backward. A refused sentence adds no step.
 - A sketch names the tracks that it can't draw: those off the map, and a second one along a stretch. Only `submit` and `nudge` say whether each step is possible.
 - A refusal lists impossible steps if there are any, or else differences in the snow, or else who's left outdoors and which clues are contradicted.
-- A long route, or rarely a row of `tracks`, is wider than 80 columns, and is left for the terminal to wrap.
+- A route or a row of `tracks` that's wider than 80 columns is broken, with as much on each line as fits. A route breaks before a sign, and goes on after nine spaces. A row of `tracks` breaks after a comma, and goes on under "Lies on top of". No line ends in a space.

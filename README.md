@@ -92,6 +92,7 @@ It's proved that no case gets past either check.
 **Only tested:**
 - The map shows the snow that's judged. The tests read drawn maps back, character by character.
 - A sketch draws or names every track that your story leaves.
+- Routes and rows of `tracks` fit in 80 columns, and lose nothing where they're broken.
 - Tracks run between their places, and cross at right angles.
 - On 156 cases (test/case_rules.stet): each level's counts of people, boot sizes and stretches, the
   first clue, that each later clue is needed, that everyone leaves home and that someone is carried.

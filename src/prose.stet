@@ -4,6 +4,7 @@ import ./mystery { Clue }
 import ./snow { Stretch }
 
 const page_width = 78.0
+const terminal_width = 80
 
 // Wraps the text, with `lead` before its first line and as much space before the others.
 pub fn paragraph(text: Str, lead: Str = "") -> Text {
@@ -12,6 +13,23 @@ pub fn paragraph(text: Str, lead: Str = "") -> Text {
 }
 
 pub fn bullets(items: [Text]) -> Text { items.map(item => paragraph(item, "  - ")).join("\n") }
+
+// Puts a space between the parts, or a new line and a margin where the next part wouldn't fit.
+pub fn broken_row(parts: [Text], margin: Size) -> Text {
+  var row = "", width = 0
+  for at, part in parts {
+    if at > 0 {
+      fits = width + 1 + part.char_count() <= terminal_width
+      row.add(if fits { " " } else { "\n" + " ".repeat(margin) })
+      width = if fits { width + 1 } else { margin }
+    }
+
+    row.add(part)
+    width += part.char_count()
+  }
+
+  row
+}
 
 // As in "Ada, Bram and Cora".
 pub fn series(items: [Text]) -> Text {

@@ -1,6 +1,6 @@
 // Steps as sentences, such as "Bram carries Ada back from the Oak to the Well".
 import ./mystery { Mystery }
-import ./prose { series }
+import ./prose { broken_row, series }
 import ./snow { Snow }
 import ./story { Gait, Line, Step, whereabouts }
 import ./village { Person, Place }
@@ -27,21 +27,24 @@ pub fn tell_from(story: [Step], start: Size) -> Text {
 
 // The order of events, and then each person's route.
 pub fn tell_all(story: [Step], people: [Person]) -> Text {
-  routes = people.map(person => "  {person}:".pad_end(9) + route(story, person)).join("\n")
+  routes = people.map(person => route(story, person)).join("\n")
   "{tell_from(story, 0)}\n\nRoutes (> walking, < stepping back, = carried):\n{routes}"
 }
 
+const route_margin = 9
+
 // A gap, where a step starts somewhere that the person isn't, is shown by question marks.
 fn route(story: [Step], person: Person) -> Text {
-  var text: Text = person.home.title, here = person.home
+  var parts: List<Text> = ["  {person}:".pad_end(route_margin) + person.home.title]
+  var here = person.home
   for step in story.filter(step => step.moves(person)) {
-    if step.from != here { text.add(" ?? {step.from.title}") }
+    if step.from != here { parts.push("?? {step.from.title}") }
     here = step.to
     sign = if step.walker != person { "=" } else if step.gait == :forward { ">" } else { "<" }
-    text.add(" {sign} {step.to.title}")
+    parts.push("{sign} {step.to.title}")
   }
 
-  text
+  broken_row(parts, route_margin)
 }
 
 type Verb = walks | backs | carries

@@ -104,7 +104,7 @@ expect tell_all(elopement(), [ada, bram]) == """
     Bram:  Forge > Well > Oak > Mill
   """
 
-expect route(elopement()[1..2], ada) == "Inn ?? Oak > X"
+expect route(elopement()[1..2], ada) == "  Ada:   Inn ?? Oak > X"
 
 test "a route fills lines of 80 columns, and breaks only before a sign" (
   legs: List<(Place, Place, Gait, Bool)>,

@@ -1,7 +1,7 @@
 // What the player can learn by looking. None of it is given the true story.
 import unicode
 import ./mystery { Mystery }
-import ./prose { bullets, clue_text, paragraph, prints, series }
+import ./prose { broken_row, bullets, clue_text, paragraph, prints, series }
 import ./snow { Snow, Stretch }
 import ./story { Line }
 import ./village { Place }
@@ -32,13 +32,21 @@ fn in_neutral_order(stretches: [Stretch]) -> List<Stretch> {
 }
 
 pub fn tracks(snow: Snow) -> Text {
-  var rows: List<List<Text>> = [["Heel→toe", "Size", "Depth", "Lies on top of"]]
+  last_heading = "Lies on top of"
+  var rows: List<List<Text>> = [["Heel→toe", "Size", "Depth", last_heading]]
   for stretch in in_neutral_order(snow.stretches) {
     below = lines_below(snow, stretch.line).join(", ")
     rows.push(["{stretch.line}", "{stretch.boot}", "{stretch.depth}", below])
   }
 
-  unicode.format_table(rows, []).trim_end()
+  aligned = unicode.format_table(rows, [])
+  lines = aligned.lines()
+  margin = lines[0].trim_suffix(last_heading).char_count()
+  lines.map(line => broken_row(split_after_commas(line), margin)).join("\n")
+}
+
+fn split_after_commas(row: Str) -> List<Text> {
+  row.replace(", ", ",\n").lines().map(part => "{part}")
 }
 
 // Describes the stretches that touch all of these places.

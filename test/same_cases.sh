@@ -15,7 +15,7 @@ pin() {
 
 pin easy "$(seq 0 40) 4294967295" '3308046746 120611'
 pin medium "$(seq 0 20) 4294967295" '1263062950 76826'
-pin hard "$(seq 0 10) 4294967295" '3306173685 47641'
+pin hard "$(seq 0 10) 4294967295" '3543210676 47650'
 
 # For these, the first puzzle that's invented is passed over, since no prints stop at X.
 pin hard '29 128 231 346 442 499 504 842 964 998 19207' '1829102422 44395'
