@@ -34,9 +34,15 @@ pub fn Game.respond(edit self, line: Str) -> Text? {
 }
 
 fn Game.obey(edit self, command: Command) -> Text {
-  // Only undo ever touches what was put away.
-  claim if command is :open(_) { @put_away == old @put_away + [old @current] }
-  claim if command is not :open(_) | :undo {
+  // No case that's put away is lost or changed, and undo leaves one only when it has no change
+  // left.
+  claim if command is :open(_) {
+    @put_away == old @put_away + [old @current]
+  } else if command is :undo
+      and (old @current).notebook.drafts().size == 0
+      and (old @put_away).size > 0 {
+    @put_away + [@current] == old @put_away
+  } else {
     @put_away == old @put_away and @current.case == old @current.case
   }
 
@@ -83,13 +89,6 @@ fn Game.obey(edit self, command: Command) -> Text {
 }
 
 fn Game.undo(edit self) -> Text {
-  // A case is left only when it has no change to take back, and then for the last one put away.
-  claim if (old @current).notebook.drafts().size == 0 and (old @put_away).size > 0 {
-    @put_away + [@current] == old @put_away
-  } else {
-    @put_away == old @put_away and @current.case == old @current.case
-  }
-
   if @current.notebook.undo() { return @current.story() }
   @current = @put_away.pop() else return "There's nothing to undo."
   "{@opening()}\n\n{@current.story()}"
