@@ -1,16 +1,20 @@
 #!/bin/sh
-# A huge line, bytes that aren't text and a story of 10,000 steps all leave the game running.
+# A huge line, bytes that aren't text and a story of 20,000 steps all leave the game running.
 set -e
 
 {
   head -c 1000000 /dev/zero | tr '\0' a
   printf '\nlook \377\033[2J\n'
   for _ in $(seq 5000); do echo 'Edith walks to Gate, Forge'; done
-  printf 'submit\nnudge\nsketch\nclear\nundo\nquit\n'
+  printf 'submit\nnudge\nsketch\nclear\nundo\n'
+  printf 'Finn backs'
+  for _ in $(seq 10000); do printf ' Gate→X,'; done
+  printf '\nnew\nundo\nquit\n'
 } > input
 "$PROGRAM" --case 11 < input > replies
 
 grep -q '^10000\. Edith walks' replies
+[ "$(grep -c '^20000\. Finn steps back from X' replies)" = 2 ]
 grep -q "^That can't have happened" replies
 grep -q '^It begins to snow again' replies
 [ "$(grep -c "$(printf '\033')" replies)" = 0 ]
