@@ -5,6 +5,8 @@
 - **What counts as evidence?** Taken as true facts beside the tracks, such as a dropped scarf or someone seen at a window.
 - **May someone walk backward over fresh snow?** Taken as no: the spec only has them step back in their own prints.
 - **May someone step backward while carrying?** Taken as yes, and it deepens the prints.
+- **Which refusal does `before 99` get, with both a bad number and no sentence?** Taken as the number's, which is read first.
+- **Is a faulty command, as in `before 2 erase 99`, "a command in its place"?** Taken as yes, since mending it wouldn't help.
 
 ## Rules that must always hold
 1. An accepted story accounts for every print, and invents none.
@@ -18,6 +20,9 @@
 9. `undo` can bring back any story that `new` put away, just as I left it.
 10. A sentence that names only stretches writes down one step for each, and no other.
 11. In every case, a line of prints in the missing walker's size stops at X: more such stretches point into X than out of it.
+12. `order` never adds, drops or alters a step, or swaps two steps of one walker.
+13. `order` says that no order works only when none does.
+14. If some interleaving of my routes, of up to 40 steps, would be accepted, then `order` leaves one that's accepted.
 
 ## Other rules that a player would notice
 The game's `rules` and `help` pages (src/guide.stet) give the rules of the snow and the commands.
@@ -35,3 +40,10 @@ The game's `rules` and `help` pages (src/guide.stet) give the rules of the snow 
 - A sketch names the tracks that it can't draw: those off the map, and a second one along a stretch. Only `submit` and `nudge` say whether each step is possible.
 - A refusal lists impossible steps if there are any, or else differences in the snow, or else who's left outdoors and which clues are contradicted.
 - A route or a row of `tracks` that's wider than 80 columns is broken, with as much on each line as fits. A route breaks before a sign, and goes on after nine spaces. A row of `tracks` breaks after a comma, and goes on under "Lies on top of". No line ends in a space.
+- `erase Finn` removes Finn's own steps, keeps those in which he's carried, and prints the story even if he had none. A word that doesn't start the name of someone in this case is read as a number.
+- `before 3 SENTENCE` and `after 3 SENTENCE` read the sentence as if the story stopped there, put its steps there, and print the story. Later steps are only renumbered. The number may be a range. A bad number is refused as in `move`, and then a bad sentence as it is alone. With no sentence, or a command in its place, the reply is `Say "before 3 Ada walks to Oak".`
+- `order` interleaves the walkers' steps, and answers within two seconds. A carry is the carrier's step. An order works if every step is possible and, at each crossing of two stretches that the story treads, the top one is trodden last. All else is left to `submit`, which judges the story in the order that it has.
+- Of the orders that work, `order` takes the one whose first step has the lowest present number, then its second, and so on. It leaves alone a story that's empty, has more than 40 steps, works already or has no order that works, and says why.
+- If no order makes every step possible, `order` takes the one that starts with the most possible steps, ignoring crossings and with ties as above. It lists each walker's next step from there, lowest number first.
+- If only the crossings are in the way, `order` lists the fewest that no order of possible steps keeps together, as `tracks` orders them. A tie goes to the list whose first crossing comes earliest there, then its second, and so on. Each names the highest-numbered step on its two stretches.
+- `order`, `before`, `after` and `erase Finn` are each one change for `undo`, unless they changed nothing.
