@@ -3,8 +3,8 @@ import ./generator { Case, CaseId, Level }
 import ./notebook { Span }
 import ./sentences
 import ./story { Step }
-import ./village { Boot, Place }
-import ./words { Mistake, read_place, split }
+import ./village { Boot, Person, Place }
+import ./words { Mistake, person_named, read_place, split }
 
 pub type Command =
   | help
@@ -15,6 +15,7 @@ pub type Command =
   | look(List<Place>)
   | add(List<Step>)
   | erase(Span)
+  | erase_walker(Person)
   | move(Span, to: Size)
   | clear
   | undo
@@ -39,6 +40,8 @@ pub fn parse(line: Str, case: Case, story: [Step]) -> Command? {
     ["map", size] => :map(read_boot(size, case))
     ["tracks"] => :tracks
     ["look", ..] => :look(read_view(typed.words[1..], case))
+    ["erase", name] if person_named(name, case.mystery.people) is some(walker) =>
+      :erase_walker(walker)
     ["erase", steps] => :erase(read_span(steps, story))
     ["move", steps, "before", other] =>
       :move(read_span(steps, story), read_span(other, story).start)

@@ -62,6 +62,10 @@ fn Game.obey(edit self, command: Command) -> Text {
       @current.notebook.erase(span)
       @current.story()
     }
+    :erase_walker(walker) => {
+      @current.notebook.erase_walker(walker)
+      @current.story()
+    }
     :move(span, to) => {
       @current.notebook.move(span, to)
       @current.story()

@@ -109,7 +109,13 @@ test "any other arrow is passed over going forward, and refused going backward" 
 }
 
 type Number = Int where 1 <= it <= 7
-type Edit = erase(Number, Number) | move(Number, Number, Number, is_after: Bool) | clear | undo
+
+type Edit =
+  | erase(Number, Number)
+  | erase_walker(is_ada: Bool)
+  | move(Number, Number, Number, is_after: Bool)
+  | clear
+  | undo
 
 // The line to type, and the story that it should leave. That's none if it names a missing step.
 fn modeled(change: Edit, story: [Step]) -> (Text, List<Step>?) {
@@ -119,6 +125,10 @@ fn modeled(change: Edit, story: [Step]) -> (Text, List<Step>?) {
       kept =
         numbers.filter(number => not (first <= number <= last)).map(number => story[number - 1])
       ("erase {first}-{last}", if first <= last <= story.size { kept } else { none })
+    }
+    :erase_walker(is_ada) => {
+      (named, other) = if is_ada { (ada, bram) } else { (bram, ada) }
+      ("erase {named}", story.filter(step => step.walker == other))
     }
     :move(first, last, other, is_after) => {
       (word, rank) = if is_after { ("after", 2 * other + 1) } else { ("before", 2 * other - 1) }
@@ -151,6 +161,16 @@ test "typed revisions agree with a plain list of drafts" (changes: List<Edit>) {
 test "undo passes over a revision that changed nothing" {
   expect reply([each("story", "clear"), "undo"]) == "There's nothing to undo."
   expect reply(["ada walks oak x", "move 1 before 2", "undo"]) == "Your story is empty."
+}
+
+test "erase takes the start of one name in this case, and reads all else as steps" {
+  told = "ada walks oak x"
+  expect reply([told, each("erase a", "erase Ad", "ERASE ADA.")]) == "Your story is empty."
+  expect reply([told, "erase ada bram"]) == "Say \"erase 2\" or \"move 3-4 before 1\"."
+  for word in ["cora", "adam", "oak"] {
+    expect reply([told, "erase {word}"])
+      == "I can't find \"{word}\" in your story, which has 2 steps."
+  }
 }
 
 test "only steps that exist can be revised" {

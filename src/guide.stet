@@ -20,6 +20,7 @@ pub const help = """
     story                      show the order of events, and each person's route
     move 5 before 2            reorder steps (or "move 1-3 after 6")
     erase 4 / erase 4-6        remove steps
+    erase Ada                  remove her steps, but not those that carry her
     clear / undo               start again, or take back the last change
   Try it, as often as you like
     sketch                     draw the snow that your story would leave

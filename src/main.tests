@@ -191,3 +191,41 @@ test "a wide row of tracks is broken after a comma" with scenarios {
     """
   scenarios.run(main, autostart: false, () => expect_dialog(:medium, 17, [("tracks", rows)]))
 }
+
+// Tells the story, and then expects just these replies to the lines that follow it.
+fn expect_replies(arguments: Str, story: Str, turns: [(Str, Text)]) {
+  var input = "{story}\n"
+  var stdout = run_command(arguments, input: input).stdout
+  for (line, reply) in turns {
+    input.add("{line}\n")
+    stdout.add("{reply}\n\n")
+  }
+
+  expect run_command(arguments, input: input) == CommandResult { stdout }
+}
+
+// What the command prints once the story has been told in just this order.
+fn reply_after(story: Str, command: Str = "story", number: u32 = 11, level: Level = :easy) -> Text {
+  var game = Game.new(generate(CaseId { level, number }))
+  for line in story.lines() { _ = game.respond(line) }
+  game.respond(command) else panic("only a blank line has no reply")
+}
+
+const ediths_route = """
+  Edith walks to Well, Barn
+  Edith carries Bram to Forge
+  Edith walks to Gate
+  Edith carries Finn back to Forge
+  """
+
+test "erasing a walker keeps the steps in which they're carried" with scenarios {
+  story = "Finn walks to Gate, X\n{ediths_route}"
+  scenarios.run(main, autostart: false, () => {
+    expect_replies("--case 11", story, [
+      ("erase fi", reply_after(ediths_route)),
+      ("erase Bram", reply_after(ediths_route)),
+      ("erase Ada", "I can't find \"ada\" in your story, which has 5 steps."),
+      ("undo", reply_after(story)),
+    ])
+  })
+}

@@ -1,5 +1,6 @@
 // The story that the player is writing.
 import ./story { Step }
+import ./village { Person }
 
 // The steps from position `start` up to, but not including, `end`.
 pub data Span { start: Size, end: Size } where start < end
@@ -48,6 +49,14 @@ pub fn Notebook.erase(edit self, span: Span) {
   claim @remembers(old self)
 
   @revise(span.start, span.end, [])
+}
+
+// The steps in which they're carried stay.
+pub fn Notebook.erase_walker(edit self, walker: Person) {
+  claim @steps == (old @steps).filter(step => step.walker != walker)
+  claim @remembers(old self)
+
+  @revise(0, @steps.size, @steps.filter(step => step.walker != walker))
 }
 
 // Moves the steps to just before the one that's now at position `to`.

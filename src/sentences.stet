@@ -4,7 +4,7 @@ import ./prose { broken_row, series }
 import ./snow { Snow }
 import ./story { Gait, Line, Step, whereabouts }
 import ./village { Person, Place }
-import ./words { Mistake, Typed, is_short_for, read_place }
+import ./words { Mistake, Typed, person_named, read_place }
 
 // This can be typed in again just as it is.
 pub fn tell(step: Step) -> Text {
@@ -210,7 +210,7 @@ fn next<T>(edit rest: List<T>) -> T {
 }
 
 fn read_person(word: Str, people: [Person]) -> Person {
-  person = people.first_where(person => is_short_for(word, person.villager.title))
+  person = person_named(word, people)
   names = series(people.map(each => "{each}"))
   person else fail Mistake { message: "There's no \"{word}\" in this case, only {names}." }
 }

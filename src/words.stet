@@ -1,7 +1,7 @@
 // Reads the words that a player types.
 import printf
 import ./prose { series }
-import ./village { Place }
+import ./village { Person, Place }
 
 // A line that can't be acted on, with what to tell the player.
 pub data Mistake { message: Text }
@@ -33,8 +33,12 @@ pub fn Typed.pauses_before(self, at: Size) -> Bool {
 }
 
 // Any start of a name will do for it, unless it's a word that a player may mean for itself.
-pub fn is_short_for(word: Str, title: Str) -> Bool {
+fn is_short_for(word: Str, title: Str) -> Bool {
   word is not "in" | "for" and title.lower_ascii().starts_with(word)
+}
+
+pub fn person_named(word: Str, people: [Person]) -> Person? {
+  people.first_where(person => is_short_for(word, person.villager.title))
 }
 
 pub fn read_place(word: Str, places: [Place]) -> Place {
