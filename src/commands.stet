@@ -4,7 +4,7 @@ import ./notebook { Span }
 import ./sentences
 import ./story { Step }
 import ./village { Boot, Person, Place }
-import ./words { Mistake, person_named, read_place, split }
+import ./words { Mistake, Typed, person_named, read_place, split }
 
 pub type Command =
   | help
@@ -14,6 +14,7 @@ pub type Command =
   | tracks
   | look(List<Place>)
   | add(List<Step>)
+  | insert(List<Step>, at: Size)
   | erase(Span)
   | erase_walker(Person)
   | move(Span, to: Size)
@@ -33,6 +34,14 @@ pub fn parse(line: Str, case: Case, story: [Step]) -> Command? {
   typed = split(line)
   match typed.words {
     [] => none
+    ["before" | "after", ..] => read_insertion(typed, case, story)
+    else => read_command(typed, case, story) else :add(read_sentence(typed, case, story))
+  }
+}
+
+// Reads any command that has no sentence in it. Returns none if the line isn't meant as one.
+fn read_command(typed: Typed, case: Case, story: [Step]) -> Command? {
+  match typed.words {
     ["help" | "?"] => :help
     ["rules"] => :rules
     ["case" | "evidence"] => :briefing
@@ -57,11 +66,36 @@ pub fn parse(line: Str, case: Case, story: [Step]) -> Command? {
     ["solution"] => :solution
     ["new", ..] => :open(read_case_id(typed.words[1..], case.id))
     ["quit" | "exit"] => :quit
-    [_, verb, ..] if sentences.is_verb(verb) => {
-      :add(sentences.read(typed, case.mystery, case.field.places(), story))
-    }
-    else => fail Mistake { message: "I didn't follow that. Type \"help\" to see what you can say." }
+    else => none
   }
+}
+
+fn read_sentence(typed: Typed, case: Case, story: [Step]) -> List<Step> {
+  if typed.words is [_, verb, ..] and sentences.is_verb(verb) {
+    return sentences.read(typed, case.mystery, case.field.places(), story)
+  }
+
+  fail Mistake { message: "I didn't follow that. Type \"help\" to see what you can say." }
+}
+
+// Reads "before STEPS SENTENCE" or "after STEPS SENTENCE".
+fn read_insertion(typed: Typed, case: Case, story: [Step]) -> Command {
+  if typed.words is [side, steps, ..] {
+    span = read_span(steps, story)
+    at = if side == "before" { span.start } else { span.end }
+    sentence = typed.without_first(2)
+    if not sentence.words.is_empty() and not is_command(sentence, case, story) {
+      return :insert(read_sentence(sentence, case, story[..at]), at)
+    }
+  }
+
+  fail Mistake { message: "Say \"before 3 Ada walks to Oak\"." }
+}
+
+// A command with a mistake in it is still a command.
+fn is_command(typed: Typed, case: Case, story: [Step]) -> Bool {
+  if typed.words is ["before" | "after", ..] { return true }
+  (read_command(typed, case, story) is not none) catch Mistake(_) { true }
 }
 
 fn read_boot(word: Str, case: Case) -> Boot {

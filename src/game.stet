@@ -58,6 +58,10 @@ fn Game.obey(edit self, command: Command) -> Text {
       @current.notebook.add(steps)
       tell_from(@current.notebook.steps, told)
     }
+    :insert(steps, at) => {
+      @current.notebook.insert(steps, at)
+      @current.story()
+    }
     :erase(span) => {
       @current.notebook.erase(span)
       @current.story()

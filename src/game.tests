@@ -1,7 +1,7 @@
 import random
 import ./generator { CaseId }
 import ./map_reader { expect_map_shows }
-import ./samples { ada, bram, elopement, elopement_case, elopement_snow, line }
+import ./samples { ada, bram, elopement, elopement_case, elopement_snow, line, walks }
 import ./sentences
 import ./story { Gait, Step }
 import ./village { Place }
@@ -111,6 +111,7 @@ test "any other arrow is passed over going forward, and refused going backward" 
 type Number = Int where 1 <= it <= 7
 
 type Edit =
+  | insert(Number, Number, is_after: Bool)
   | erase(Number, Number)
   | erase_walker(is_ada: Bool)
   | move(Number, Number, Number, is_after: Bool)
@@ -121,6 +122,14 @@ type Edit =
 fn modeled(change: Edit, story: [Step]) -> (Text, List<Step>?) {
   numbers = List.filled_by(story.size, at => at + 1)
   match change {
+    :insert(first, last, is_after) => {
+      (word, at) = if is_after { ("after", last) } else { ("before", first - 1) }
+      typed = "{word} {first}-{last} Ada walks from Well to Inn"
+      if not (first <= last <= story.size) { return (typed, none) }
+      var longer = copy story
+      longer.insert(at, walks(ada, :well, :inn))
+      (typed, longer)
+    }
     :erase(first, last) => {
       kept =
         numbers.filter(number => not (first <= number <= last)).map(number => story[number - 1])
@@ -173,9 +182,46 @@ test "erase takes the start of one name in this case, and reads all else as step
   }
 }
 
+fn steps_after(lines: [Str]) -> List<Step> {
+  var game = Game.new(elopement_case())
+  for line in lines { _ = game.respond(line) }
+  game.current.notebook.steps
+}
+
+test "a sentence that's put in is read as if the story stopped there" {
+  sentence = each(
+    "Ada walks to Well, Mill",
+    "a b i",
+    "Ada backs Oak→X, Inn→Oak",
+    "Bram carries Ada Well→Oak, Inn→Mill",
+  )
+  point = each("after 1", "before 2", "before 2-3", "After 1,")
+  expect steps_after(["ada walks oak x mill", "{point} {sentence}"])
+    == steps_after(["ada walks oak", sentence, "ada walks from oak to x, mill"])
+}
+
+test "a bad sentence that's put in is refused as it is alone" {
+  sentence = each(
+    "dance",
+    "Ada",
+    "Cora walks to X",
+    "Ada walks to Oak",
+    "Ada walks to Well, back to Oak backward",
+    "Ada backs Well→Oak→X",
+  )
+  expect reply(["ada walks oak x", "after 1 {sentence}"]) == reply(["ada walks oak", sentence])
+}
+
+test "only a sentence can be put in" {
+  command = each("", "quit", "new", "look back", "erase 9", "erase ada", "after 1 ada walks x")
+  expect reply(["ada walks oak x", each("before", "after 1 {command}")])
+    == "Say \"before 3 Ada walks to Oak\"."
+}
+
 test "only steps that exist can be revised" {
   word = each("0", "3", "2-1", "1-3", "-1", "one")
-  expect reply(["ada walks oak x", each("erase {word}", "move 1 after {word}")])
+  revision = each("erase {word}", "move 1 after {word}", "before {word}", "after {word} cora walks")
+  expect reply(["ada walks oak x", revision])
     == "I can't find \"{word}\" in your story, which has 2 steps."
 }
 
@@ -199,9 +245,9 @@ test "a sketch names a second track along a stretch" {
 // Few places, so that walks often repeat.
 type Stop = Int where 0 <= it < 3
 
-test "every track that a story leaves is drawn or named" (walks: List<(Stop, Stop)>) {
+test "every track that a story leaves is drawn or named" (pairs: List<(Stop, Stop)>) {
   stops: List<Place> = [:inn, :oak, :x]
-  lines = walks.map(((from, to)) => line(stops[from], stops[to])).filter(it => it.heel != it.toe)
+  lines = pairs.map(((from, to)) => line(stops[from], stops[to])).filter(it => it.heel != it.toe)
   var game = Game.new(elopement_case())
   for walked in lines {
     _ = game.respond("ada walks from {walked.heel} to {walked.toe}")
@@ -287,7 +333,7 @@ test "no line breaks the game" {
   var game = Game.new(elopement_case()), rng = random.new(1)
   known = vocabulary.words().list()
   for _ in 0..2000 {
-    start = rng.choice(["", "", "ada walks ", "b c a ", "move 1 "]) else ""
+    start = rng.choice(["", "", "ada walks ", "b c a ", "move 1 ", "after 1 a w "]) else ""
     _ = game.respond(start + rng.sample(known, rng.below(4)).join(" "))
     expect game.respond(rng.choice(["submit", "sketch", "nudge", "story"]) else "") is not none
   }

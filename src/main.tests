@@ -117,15 +117,16 @@ test "each stretch that's named is one step, wherever the walker is" with scenar
   })
 }
 
+const finn_is_found = """
+  SOLVED. Your story leaves this very snow, print for print.
+
+  You knock at the Forge, and there is Finn, sooty to the elbows, and putting
+  the last shine on a wedding ring.
+
+  Type "new" for another case, or "new medium" or "new hard".
+  """
+
 test "case 11 can be solved by naming its stretches" with scenarios {
-  solved = """
-    SOLVED. Your story leaves this very snow, print for print.
-
-    You knock at the Forge, and there is Finn, sooty to the elbows, and putting
-    the last shine on a wedding ring.
-
-    Type "new" for another case, or "new medium" or "new hard".
-    """
   scenarios.run(main, autostart: false, () => {
     expect_dialog(:easy, 11, [
       ("Finn walks Hall→Gate, Gate→X", finns_way_out),
@@ -140,7 +141,7 @@ test "case 11 can be solved by naming its stretches" with scenarios {
         "Edith carries Finn back Forge→Gate",
         "  8. Edith carries Finn back from the Gate to the Forge.",
       ),
-      ("submit", solved),
+      ("submit", finn_is_found),
     ])
   })
 }
@@ -226,6 +227,31 @@ test "erasing a walker keeps the steps in which they're carried" with scenarios 
       ("erase Bram", reply_after(ediths_route)),
       ("erase Ada", "I can't find \"ada\" in your story, which has 5 steps."),
       ("undo", reply_after(story)),
+    ])
+  })
+}
+
+test "steps can be put in before or after others" with scenarios {
+  story = """
+    Finn walks to Gate
+    Edith walks to Well, Barn
+    Edith carries Bram to Forge
+    Edith walks to Gate
+    """
+  ending = "Edith carries Finn back to Forge"
+  halfway = reply_after("{story}\nFinn walks to X\n{ending}")
+  scenarios.run(main, autostart: false, () => {
+    expect_replies("--case 11", "{story}\n{ending}", [
+      ("before 6 Finn walks to X", halfway),
+      (
+        "after 5-6 Finn backs to Gate",
+        reply_after("{story}\nFinn walks to X\nFinn backs to Gate\n{ending}"),
+      ),
+      ("submit", finn_is_found),
+      ("after 9 Finn walks to X", "I can't find \"9\" in your story, which has 8 steps."),
+      ("before 2", "Say \"before 3 Ada walks to Oak\"."),
+      ("before 2 submit", "Say \"before 3 Ada walks to Oak\"."),
+      ("undo", halfway),
     ])
   })
 }

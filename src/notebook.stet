@@ -43,6 +43,15 @@ pub fn Notebook.add(edit self, steps: [Step]) {
   @revise(@steps.size, @steps.size, steps)
 }
 
+// Puts the steps just before the one that's now at position `at`.
+pub fn Notebook.insert(edit self, steps: [Step], at: Size) {
+  require at <= @steps.size
+  claim @steps == (old @steps)[..at] + steps + (old @steps)[at..]
+  claim @remembers(old self)
+
+  @revise(at, at, steps)
+}
+
 pub fn Notebook.erase(edit self, span: Span) {
   require span.end <= @steps.size
   claim @steps == (old @steps)[..span.start] + (old @steps)[span.end..]

@@ -25,6 +25,17 @@ pub fn split(line: Str) -> Typed {
   typed
 }
 
+// What would have been typed if the line had begun just after this many words.
+pub fn Typed.without_first(self, count: Size) -> Typed {
+  require count <= @words.size
+
+  Typed {
+    words: @words[count..],
+    commas: @commas.filter(at => at >= count).map(at => at - count),
+    arrows: @arrows.filter(at => at >= count).map(at => at - count),
+  }
+}
+
 // Whether one part of a sentence ends just before the word at this position.
 pub fn Typed.pauses_before(self, at: Size) -> Bool {
   require 0 < at <= @words.size
