@@ -1,0 +1,96 @@
+// Interleaves the walkers' steps, so that each is possible and the right tracks end up on top.
+//
+// Where people are and which prints they have left depend on which steps have been taken, and not
+// on their order. So the search tries each state of progress just once, and four walkers with 40
+// steps between them have at most 11 × 11 × 11 × 11 of those.
+import ./snow { Crossing }
+import ./story { Line, Step, misstep }
+import ./village { Villager }
+
+pub type Outcome =
+  | ordered(List<Step>)
+  | stuck(List<Int>)  // No order is possible. At best, the steps at these positions come next.
+  | clashing          // The steps can all be possible, but not with the right tracks on top.
+
+// Of the orders that work, it finds the one whose first step comes earliest in the story, then its
+// second, and so on.
+pub fn put_in_order(story: [Step], crossings: [Crossing]) -> Outcome {
+  trodden = crossings.filter(crossing => {
+    times_trodden(story, crossing.top) > 0 and times_trodden(story, crossing.under) > 0
+  })
+
+  order = longest_start(story, trodden)
+  if order.size == story.size { return :ordered(order) }
+
+  possible = longest_start(story, [])
+  if possible.size < story.size { return :stuck(next_positions(story, possible)) }
+  :clashing
+}
+
+fn times_trodden(story: [Step], line: Line) -> Size { story.count(step => step.line() == line) }
+
+// How many steps each villager has taken.
+type Progress = [Size; villager_count]
+
+const villager_count = Villager.all.size
+
+fn walker_index(step: Step) -> Size { Int(step.walker.villager) }
+
+fn progress_after(steps: [Step]) -> Progress {
+  var progress: Progress = [0; villager_count]
+  for step in steps { progress[walker_index(step)] += 1 }
+  progress
+}
+
+// For each step, how many its walker takes before it.
+fn turns_in(story: [Step]) -> List<Size> {
+  List.filled_by(story.size, at => progress_after(story[..at])[walker_index(story[at])])
+}
+
+// Where each walker's next step is in the story, once those in `taken` are done.
+fn next_positions(story: [Step], taken: [Step]) -> List<Int> {
+  (turns, progress) = (turns_in(story), progress_after(taken))
+  List.filled_by(story.size, at => at).filter(at => turns[at] == progress[walker_index(story[at])])
+}
+
+// The most steps that any order can start with, each of them possible, and none leaving a crossing
+// the wrong way up for good. That's the whole story if any order works.
+fn longest_start(story: [Step], crossings: [Crossing]) -> List<Step> {
+  search = Search { story, turns: turns_in(story), crossings }
+  var dead_ends = Set<Progress>(), longest = List<Step>()
+  search.explore([], edit dead_ends, edit longest)
+  longest
+}
+
+type Search { story: List<Step>, turns: List<Size>, crossings: List<Crossing> }
+
+// Tries each way to go on from `taken`, with the earliest step first, until one takes every step.
+fn Search.explore(self, taken: [Step], edit dead_ends: Set<Progress>, edit longest: List<Step>) {
+  if taken.size > longest.size { longest = taken }
+  progress = progress_after(taken)
+  for at, step in @story {
+    if longest.size == @story.size { return }
+    if @turns[at] != progress[walker_index(step)] { continue }
+
+    var next = copy progress
+    next[walker_index(step)] += 1
+    if not dead_ends.has(next) and @allows(taken, step) {
+      @explore(taken + [step], edit dead_ends, edit longest)
+    }
+  }
+
+  dead_ends.add(progress)
+}
+
+// The last step on a stretch has to wait for every step on those that lie under it.
+fn Search.allows(self, taken: [Step], step: Step) -> Bool {
+  misstep(taken, step) is none and @crossings.all(crossing => {
+    crossing.top != step.line()
+      or @steps_left_on(crossing.top, taken) > 1
+      or @steps_left_on(crossing.under, taken) == 0
+  })
+}
+
+fn Search.steps_left_on(self, line: Line, taken: [Step]) -> Int {
+  times_trodden(@story, line) - times_trodden(taken, line)
+}
