@@ -3,14 +3,14 @@
 // Where people are and which prints they have left depend on which steps have been taken, and not
 // on their order. So the search tries each state of progress just once, and four walkers with 40
 // steps between them have at most 11 × 11 × 11 × 11 of those.
-import ./snow { Crossing }
+import ./snow { Crossing, leaves_crossing }
 import ./story { Line, Step, misstep }
 import ./village { Villager }
 
 pub type Outcome =
   | ordered(List<Step>)
-  | stuck(List<Int>)  // No order is possible. At best, the steps at these positions come next.
-  | clashing          // The steps can all be possible, but not with the right tracks on top.
+  | stuck(List<Int>)          // No order is possible. At best, it stops at these positions.
+  | clashing(List<Crossing>)  // Some orders are possible, but none of them keeps all of these.
 
 // Of the orders that work, it finds the one whose first step comes earliest in the story, then its
 // second, and so on.
@@ -24,7 +24,28 @@ pub fn put_in_order(story: [Step], crossings: [Crossing]) -> Outcome {
 
   possible = longest_start(story, [])
   if possible.size < story.size { return :stuck(next_positions(story, possible)) }
-  :clashing
+  :clashing(fewest_clashing(story, trodden))
+}
+
+// Tries the shortest lists of crossings first, and of those, the ones that start earliest.
+fn fewest_clashing(story: [Step], crossings: [Crossing]) -> List<Crossing> {
+  var orders = List<List<Step>>()
+  for chosen in sublists(crossings).sorted_by(sublist => sublist.size) {
+    // An order that was found for one list keeps many others, which spares most of the searches.
+    if orders.any(order => chosen.all(crossing => leaves_crossing(order, crossing))) { continue }
+    start = longest_start(story, chosen)
+    if start.size < story.size { return chosen }
+    orders.push(start)
+  }
+
+  panic("no order keeps all of the crossings")
+}
+
+// Those with the first crossing come before those without it, and likewise for each later one.
+fn sublists(crossings: [Crossing]) -> List<List<Crossing>> {
+  var lists: List<List<Crossing>> = [[]]
+  for crossing in reverse crossings { lists = lists.map(rest => [crossing] + rest) + lists }
+  lists
 }
 
 fn times_trodden(story: [Step], line: Line) -> Size { story.count(step => step.line() == line) }

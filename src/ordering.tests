@@ -26,6 +26,16 @@ test "a step that's possible now waits if it would strand a carrier" {
   expect put_in_order([leaves] + outing, []) == :ordered(outing + [leaves])
 }
 
+test "crossings that go round in a ring are all listed, unless fewer clash" {
+  story = cast.map(person => walks(person, person.home, Place.all[Int(person.villager)]))
+  lines = lines_walked(story)
+  ring = List.filled_by(4, at => Crossing { top: lines[at], under: lines[(at + 1) % 4] })
+  expect put_in_order(story, ring) == :clashing(ring)
+
+  shortcut = Crossing { top: lines[3], under: lines[1] }
+  expect put_in_order(story, ring + [shortcut]) == :clashing([ring[1], ring[2], shortcut])
+}
+
 // Those of these positions that hold their walker's first step.
 fn first_of_each(story: [Step], left: [Int]) -> List<Int> {
   left.filter(at => left.all(other => other >= at or story[other].walker != story[at].walker))
@@ -65,7 +75,16 @@ fn modeled(story: [Step], crossings: [Crossing]) -> Outcome {
     if trodden.all(crossing => leaves_crossing(told, crossing)) { return :ordered(told) }
   }
 
-  :clashing
+  var clashes = List<List<Int>>()
+  for bits in 0..(1 << trodden.size) {
+    chosen = List.filled_by(trodden.size, at => at).filter(at => (bits >> at) % 2 == 1)
+    if possible.all(told => chosen.any(at => not leaves_crossing(told, trodden[at]))) {
+      clashes.push(chosen)
+    }
+  }
+
+  fewest = clashes.min_by(chosen => (chosen.size, chosen)) else panic("all of them clash")
+  :clashing(fewest.map(at => trodden[at]))
 }
 
 // Few places, so that people often meet, and come back to where they were.
@@ -126,9 +145,9 @@ test "the search agrees with trying every order" {
     kinds.increment(match outcome {
       :ordered(order) => if order == story { "in order" } else { "reordered" }
       :stuck(_) => "stuck"
-      :clashing => "clashing"
+      :clashing(clash) => if clash.size == 1 { "one clashes" } else { "several clash" }
     })
   }
 
-  expect kinds.size == 4 and kinds.all((_, times) => times >= 20)
+  expect kinds.size == 5 and kinds.all((_, times) => times >= 20)
 }
