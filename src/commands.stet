@@ -18,6 +18,7 @@ pub type Command =
   | erase(Span)
   | erase_walker(Person)
   | move(Span, to: Size)
+  | order
   | clear
   | undo
   | story
@@ -56,6 +57,7 @@ fn read_command(typed: Typed, case: Case, story: [Step]) -> Command? {
       :move(read_span(steps, story), read_span(other, story).start)
     ["move", steps, "after", other] => :move(read_span(steps, story), read_span(other, story).end)
     ["erase" | "move", ..] => fail Mistake { message: "Say \"erase 2\" or \"move 3-4 before 1\"." }
+    ["order"] => :order
     ["clear"] => :clear
     ["undo"] => :undo
     ["story"] => :story

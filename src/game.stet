@@ -5,6 +5,7 @@ import ./generator { Case, generate }
 import ./guide
 import ./hints
 import ./notebook { Notebook }
+import ./ordering { max_steps, put_in_order }
 import ./prose { bullets, paragraph, series }
 import ./report
 import ./sentences { tell_all, tell_from }
@@ -74,6 +75,7 @@ fn Game.obey(edit self, command: Command) -> Text {
       @current.notebook.move(span, to)
       @current.story()
     }
+    :order => @current.order()
     :clear => {
       @current.notebook.clear()
       @current.story()
@@ -111,6 +113,24 @@ fn Inquiry.opening(self) -> Text {
 fn Inquiry.story(self) -> Text {
   if @notebook.steps.is_empty() { return "Your story is empty." }
   tell_all(@notebook.steps, @case.mystery.people)
+}
+
+fn Inquiry.order(edit self) -> Text {
+  story = @notebook.steps
+  if story.is_empty() { return @story() }
+  if story.size > max_steps {
+    return "I can only order a story of up to {max_steps} steps."
+  }
+
+  match put_in_order(story, survey.listed_crossings(@case.mystery.snow)) {
+    :ordered(order) if order == story => "Your story is already in order."
+    :ordered(order) => {
+      @notebook.reorder(order)
+      @story()
+    }
+    :stuck(positions) => report.on_getting_stuck(story, positions)
+    :clashing(crossings) => report.on_clash(story, crossings)
+  }
 }
 
 fn Inquiry.sketch(self) -> Text {

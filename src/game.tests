@@ -335,7 +335,8 @@ test "no line breaks the game" {
   for _ in 0..2000 {
     start = rng.choice(["", "", "ada walks ", "b c a ", "move 1 ", "after 1 a w "]) else ""
     _ = game.respond(start + rng.sample(known, rng.below(4)).join(" "))
-    expect game.respond(rng.choice(["submit", "sketch", "nudge", "story"]) else "") is not none
+    expect game.respond(rng.choice(["submit", "sketch", "nudge", "story", "order"]) else "")
+      is not none
   }
 }
 

@@ -20,6 +20,7 @@ pub const help = """
     story                      show the order of events, and each person's route
     before 3 Ada walks to Oak  put steps in at that point (or "after 3")
     move 5 before 2            reorder steps (or "move 1-3 after 6")
+    order                      interleave the routes to fit the crossings
     erase 4 / erase 4-6        remove steps
     erase Ada                  remove her steps, but not those that carry her
     clear / undo               start again, or take back the last change

@@ -255,3 +255,119 @@ test "steps can be put in before or after others" with scenarios {
     ])
   })
 }
+
+test "order interleaves routes that were told one at a time" with scenarios {
+  story = "{ediths_route}\nFinn walks from Hall to Gate, X\nFinn backs to Gate"
+  ordered = """
+      1. Edith walks from the Forge to the Well.
+      2. Edith walks from the Well to the Barn.
+      3. Edith carries Bram from the Barn to the Forge.
+      4. Edith walks from the Forge to the Gate.
+      5. Finn walks from the Hall to the Gate.
+      6. Finn walks from the Gate to X.
+      7. Finn steps back from X to the Gate.
+      8. Edith carries Finn back from the Gate to the Forge.
+
+    Routes (> walking, < stepping back, = carried):
+      Bram:  Barn = Forge
+      Edith: Forge > Well > Barn > Forge > Gate < Forge
+      Finn:  Hall > Gate > X < Gate = Forge
+    """
+  scenarios.run(main, autostart: false, () => {
+    expect_dialog(:easy, 11, [("order", "Your story is empty.")])
+    expect_replies("--case 11", story, [
+      ("order", ordered),
+      ("submit", finn_is_found),
+      ("order", "Your story is already in order."),
+      ("undo", reply_after(story)),
+    ])
+  })
+}
+
+test "order names a crossing that one walker's own route breaks" with scenarios {
+  story = "Edith walks to Gate\nEdith backs to Forge"
+  clash = """
+    No order of these steps fits the crossings:
+      - Forge→Gate lies on top of Forge→Well, so step 2 must follow step 3.
+    """
+  scenarios.run(main, autostart: false, () => {
+    expect_replies("--case 11", story, [
+      ("order", "Your story is already in order."),
+      (
+        "Edith walks to Well, Barn",
+        "  3. Edith walks from the Forge to the Well.\n  4. Edith walks from the Well to the Barn.",
+      ),
+      ("order", clash),
+      ("undo", reply_after(story)),
+    ])
+  })
+}
+
+test "order names two crossings that can't both be kept" {
+  story = """
+    Ada walks to Pond, Yew, X
+    Ada backs to Yew, Pond
+    Edith walks to Forge
+    Edith carries Ada to Lodge
+    Edith carries Finn back to Forge
+    Finn walks from Lodge to Pond
+    Finn carries Ada to Forge
+    Finn backs to Pond, Lodge
+    """
+  expect reply_after(story, "order", 36) == """
+    No order of these steps fits the crossings:
+      - Pond→Forge lies on top of Hall→Forge, so step 11 must follow step 6.
+      - Hall→Forge lies on top of Lodge→Pond, so step 6 must follow step 12.
+    """
+}
+
+test "order shows where an impossible story gets stuck, and leaves it alone" with scenarios {
+  story = """
+    Finn walks to Gate, X
+    Edith walks to Well, Barn
+    Edith carries Bram to Forge
+    Edith walks to Gate
+    Edith carries Bram back to Forge
+    Finn carries Bram back to Gate
+    """
+  stuck = """
+    No order makes every step possible. At best, it gets stuck here:
+      7. Edith carries Bram back from the Gate to the Forge.
+      8. Finn carries Bram back from X to the Gate.
+    """
+  scenarios.run(main, autostart: false, () => {
+    expect_replies("--case 11", story, [("order", stuck), ("story", reply_after(story))])
+  })
+}
+
+test "order solves a hard case that was told person by person" {
+  story = """
+    Ada walks from Hall to Gate, Mill
+    Ada carries Bram from Mill to Yew
+    Ada walks from Yew to Lodge
+    Bram walks from Dairy to Well, Stile
+    Bram carries Edith back from Stile to Well, Dairy
+    Bram walks from Dairy to Stile, Mill
+    Bram carries Finn from Mill to Forge
+    Bram walks from Forge to Well
+    Bram backs from Well to Forge, Mill
+    Bram walks from Yew to Hall
+    Edith walks from Forge to Stile, X
+    Edith backs from X to Stile
+    """
+  var game = Game.new(generate(CaseId { level: :hard, number: 365 }))
+  for line in story.lines() { _ = game.respond(line) }
+  var by_hand = copy game
+  _ = by_hand.respond("move 16-18 after 6")
+  expect game.respond("order") == by_hand.respond("move 3-4 before 18")
+  expect game.respond("submit") is some(reply) and reply.starts_with("SOLVED.")
+}
+
+test "order takes 40 steps, and no more" {
+  story = "Finn walks to {"Gate, X, ".repeat(20)} Gate"
+  expect reply_after(story, "order") == "I can only order a story of up to 40 steps."
+  expect reply_after("{story}\norder\nerase 41", "order") == """
+    No order makes every step possible. At best, it gets stuck here:
+      4. Finn walks from the Gate to X.
+    """
+}

@@ -92,6 +92,13 @@ pub spec fn moved(steps: [Step], span: Span, to: Size) -> [Step] {
   others[..earlier] + steps[span.start..span.end] + others[earlier..]
 }
 
+pub fn Notebook.reorder(edit self, order: [Step]) {
+  claim @steps == order
+  claim @remembers(old self)
+
+  @revise(0, @steps.size, order)
+}
+
 pub fn Notebook.clear(edit self) {
   claim @steps.is_empty()
   claim @remembers(old self)

@@ -7,6 +7,8 @@ import ./snow { Crossing, leaves_crossing }
 import ./story { Line, Step, misstep }
 import ./village { Villager }
 
+pub const max_steps = 40
+
 pub type Outcome =
   | ordered(List<Step>)
   | stuck(List<Int>)          // No order is possible. At best, it stops at these positions.

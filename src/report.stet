@@ -1,9 +1,10 @@
-// Tells the player what the judge made of their story.
+// Tells the player what the judge made of their story, or why it can't be put in order.
 import ./judge { Verdict, fits, verdict }
 import ./mystery { Mystery }
 import ./prose { bullets, clue_text, paragraph, prints, series }
+import ./sentences { tell_numbered }
 import ./snow { Crossing, Snow, Stretch }
-import ./story { Step, lines_walked, misstep, whereabouts }
+import ./story { Line, Step, lines_walked, misstep, whereabouts }
 import ./village { Place }
 
 pub fn on_story(mystery: Mystery, story: [Step]) -> Text {
@@ -96,6 +97,25 @@ fn why_invented(real: Snow, left: Stretch) -> Text {
 
 fn why_out_of_order(story: [Step], crossing: Crossing) -> Text {
   Crossing { top, under } = crossing
-  at = story.find_last_where(step => step.line() == under) else panic("something covers the top")
-  "{top} lies on top of {under}, but your step {at + 1} treads {under} later."
+  "{top} lies on top of {under}, but your step {last_number(story, under)} treads {under} later."
+}
+
+// The number of the last step on this line.
+fn last_number(story: [Step], line: Line) -> Int {
+  1 + (story.find_last_where(step => step.line() == line) else panic("the story treads it"))
+}
+
+pub fn on_getting_stuck(story: [Step], positions: [Int]) -> Text {
+  steps = positions.map(at => tell_numbered(story, at)).join("\n")
+  "No order makes every step possible. At best, it gets stuck here:\n{steps}"
+}
+
+pub fn on_clash(story: [Step], crossings: [Crossing]) -> Text {
+  demands = crossings.map(crossing => {
+    Crossing { top, under } = crossing
+    "{top} lies on top of {under}, so step {last_number(story, top)} must follow step "
+      + "{last_number(story, under)}."
+  })
+
+  "No order of these steps fits the crossings:\n{bullets(demands)}"
 }

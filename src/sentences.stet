@@ -18,10 +18,12 @@ pub fn tell(step: Step) -> Text {
   "{step.walker} {action} from {step.from} to {step.to}."
 }
 
+pub fn tell_numbered(story: [Step], at: Int) -> Text { "{at + 1}. ".pad_start(5) + tell(story[at]) }
+
 // Numbers the steps, leaving out those before position `start`.
 pub fn tell_from(story: [Step], start: Size) -> Text {
   var lines = List<Text>()
-  for at in start..story.size { lines.push("{at + 1}. ".pad_start(5) + tell(story[at])) }
+  for at in start..story.size { lines.push(tell_numbered(story, at)) }
   lines.join("\n")
 }
 

@@ -2,7 +2,7 @@
 import unicode
 import ./mystery { Mystery }
 import ./prose { broken_row, bullets, clue_text, paragraph, prints, series }
-import ./snow { Snow, Stretch }
+import ./snow { Crossing, Snow, Stretch }
 import ./story { Line }
 import ./village { Place }
 
@@ -29,6 +29,13 @@ fn lines_above(snow: Snow, line: Line) -> List<Text> {
 // The snow lists its stretches in the order that they were walked, which mustn't show.
 fn in_neutral_order(stretches: [Stretch]) -> List<Stretch> {
   stretches.sorted_by(stretch => (stretch.boot, stretch.line.heel.title, stretch.line.toe.title))
+}
+
+// The crossings in the order that `tracks` shows them.
+pub fn listed_crossings(snow: Snow) -> List<Crossing> {
+  in_neutral_order(snow.stretches).flat_map(stretch => {
+    snow.crossings.filter(crossing => crossing.top == stretch.line)
+  })
 }
 
 pub fn tracks(snow: Snow) -> Text {

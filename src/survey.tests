@@ -66,3 +66,20 @@ test "looking at a place, at a stretch and at clean snow" {
     == "  - Oak→Mill: deep size 9 prints, pointing from the Oak to the Mill."
   expect look(elopement_snow(), [:inn, :mill]) == "The snow there is unbroken."
 }
+
+test "crossings are listed row by row, as the table of tracks has them" {
+  var snow = elopement_snow()
+  snow.crossings = [
+    Crossing { top: line(:well, :oak), under: line(:inn, :oak) },
+    Crossing { top: line(:oak, :mill), under: line(:oak, :x) },
+    Crossing { top: line(:oak, :x), under: line(:forge, :well) },
+    Crossing { top: line(:oak, :mill), under: line(:inn, :oak) },
+  ]
+  var shown = List<Text>()
+  for row in tracks(snow).lines()[1..] {
+    cells = row.words().list()
+    for under in cells[3..] { shown.push("{cells[0]} on {under.trim_suffix(",")}") }
+  }
+
+  expect listed_crossings(snow).map(crossing => "{crossing.top} on {crossing.under}") == shown
+}
