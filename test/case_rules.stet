@@ -3,6 +3,7 @@
 import /src/game { Game }
 import /src/generator { Case, CaseId, Level, generate }
 import /src/mystery { Clue, Mystery }
+import /src/sentences { tell }
 import /src/solver { endings }
 import /src/survey { tracks }
 import /src/story { whereabouts }
@@ -59,6 +60,7 @@ fn broken_rules(case: Case) -> List<Str> {
     ),
     ("the crossings are needed", endings(uncrossed).any(ending => ending.place != hiding_place)),
     ("its pages fit in 80 columns", has_tidy_pages(case)),
+    ("order solves it from its true routes", is_solved_route_by_route(case)),
   ]
   rules.filter(rule => not rule.1).map(rule => rule.0)
 }
@@ -84,6 +86,16 @@ fn has_tidy_pages(case: Case) -> Bool {
   }
 
   true
+}
+
+fn is_solved_route_by_route(case: Case) -> Bool {
+  var game = Game.new(case)
+  for step in case.truth.sorted_by(step => Int(step.walker.villager)) {
+    _ = game.respond(tell(step))
+  }
+
+  _ = game.respond("order")
+  game.respond("submit") is some(reply) and reply.starts_with("SOLVED.")
 }
 
 fn has_spare_clue(mystery: Mystery) -> Bool {
