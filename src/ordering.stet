@@ -3,9 +3,13 @@
 // Where people are and which prints they have left depend on which steps have been taken, and not
 // on their order. So the search tries each state of progress just once, and four walkers with 40
 // steps between them have at most 11 × 11 × 11 × 11 of those.
-import ./snow { Crossing, leaves_crossing }
-import ./story { Line, Step, misstep }
-import ./village { Villager }
+part proofs/interleaving
+
+import ./judge { fits, is_possible, makes }
+import ./mystery { Mystery, agrees_with }
+import ./snow { Crossing, Stretch, is_trodden_later, leaves_crossing }
+import ./story { Line, Step, can_follow, ends_at, misstep }
+import ./village { Person, Place, Villager }
 
 pub const max_steps = 40
 
@@ -13,6 +17,27 @@ pub type Outcome =
   | ordered(List<Step>)
   | stuck(List<Int>)          // No order is possible. At best, it stops at these positions.
   | clashing(List<Crossing>)  // Some orders are possible, but none of them keeps all of these.
+
+pub spec fn steps_of(story: [Step], villager: Villager) -> [Step] {
+  story.filter(step => step.walker.villager == villager)
+}
+
+// Each walker has just the same steps in both, in the same order.
+pub spec fn interleaves(order: [Step], story: [Step]) -> Bool {
+  every villager: Villager { steps_of(order, villager) == steps_of(story, villager) }
+}
+
+pub spec fn treads(story: [Step], line: Line) -> Bool {
+  any step in story { step.line() == line }
+}
+
+pub spec fn works(order: [Step], crossings: [Crossing]) -> Bool {
+  is_possible(order) and every crossing in crossings {
+    if treads(order, crossing.top) and treads(order, crossing.under) {
+      is_trodden_later(order, crossing.top, crossing.under)
+    }
+  }
+}
 
 // Of the orders that work, it finds the one whose first step comes earliest in the story, then its
 // second, and so on.

@@ -1,0 +1,75 @@
+// What stays the same however the walkers' steps are interleaved.
+part of ordering
+
+proof fn counts_by_walker(story: [Step], step: Step) {
+  claim story.count_of(step) == steps_of(story, step.walker.villager).count_of(step)
+}
+
+pub proof fn loses_no_step(order: [Step], story: [Step]) {
+  require interleaves(order, story)
+  claim is_permutation(order, story)
+
+  prove every step in order + story { order.count_of(step) == story.count_of(step) } by {
+    counts_by_walker(order, step)
+    counts_by_walker(story, step)
+  }
+}
+
+// 1 if the step brings the person to the place, and -1 if it takes them away.
+spec fn inflow(step: Step, person: Person, place: Place) -> Int {
+  if step.moves(person) { Int(step.to == place) - Int(step.from == place) } else { 0 }
+}
+
+// Nobody jumps, so they end up at the one place that they've reached more often than they've left.
+proof fn ends_by_inflow(story: [Step], person: Person, place: Place) {
+  require is_possible(story)
+  claim Int(ends_at(story, person, place))
+    == Int(place == person.home) + story.sum(step => inflow(step, person, place))
+
+  if story.last() is some(last) {
+    earlier = story[..story.size - 1]
+    ends_by_inflow(earlier, person, place)
+    prove can_follow(earlier, last)
+    ends_at_one_place(earlier, person, place, last.from)
+  }
+}
+
+proof fn ends_at_one_place(story: [Step], person: Person, one: Place, other: Place) {
+  claim if ends_at(story, person, one) and ends_at(story, person, other) { one == other }
+}
+
+proof fn ends_alike(order: [Step], story: [Step]) {
+  require is_permutation(order, story), is_possible(order), is_possible(story)
+  claim every person: Person {
+    every place: Place {
+      ends_at(order, person, place) == ends_at(story, person, place)
+    }
+  } by {
+    ends_by_inflow(order, person, place)
+    ends_by_inflow(story, person, place)
+    permutation_sum(order, story, step => inflow(step, person, place))
+  }
+}
+
+// Nothing that `order` leaves to the judge depends on the order.
+pub proof fn fits_if_it_works(mystery: Mystery, order: [Step], accepted: [Step]) {
+  require fits(mystery, accepted),
+    interleaves(order, accepted),
+    works(order, mystery.snow.crossings)
+  claim fits(mystery, order)
+
+  loses_no_step(order, accepted)
+  permutation_size(order, accepted)
+  permutation_has_same_items(order, accepted)
+  ends_alike(order, accepted)
+  prove every step: Step {
+    every stretch: Stretch {
+      makes(order, step, stretch) == makes(accepted, step, stretch)
+    }
+  }
+
+  prove every clue in mystery.evidence { agrees_with(order, clue) }
+  prove every crossing in mystery.snow.crossings {
+    is_trodden_later(order, crossing.top, crossing.under)
+  }
+}
