@@ -3,7 +3,7 @@
 // Where people are and which prints they have left depend on which steps have been taken, and not
 // on their order. So the search tries each state of progress just once, and four walkers with 40
 // steps between them have at most 11 × 11 × 11 × 11 of those.
-part proofs/interleaving
+part proofs/interleaving, proofs/dead_ends
 
 import ./judge { fits, is_possible, makes }
 import ./mystery { Mystery, agrees_with }
@@ -37,6 +37,10 @@ pub spec fn works(order: [Step], crossings: [Crossing]) -> Bool {
       is_trodden_later(order, crossing.top, crossing.under)
     }
   }
+}
+
+pub spec fn can_be_ordered(story: [Step], crossings: [Crossing]) -> Bool {
+  any order: List<Step> { interleaves(order, story) and works(order, crossings) }
 }
 
 // Of the orders that work, it finds the one whose first step comes earliest in the story, then its
@@ -85,6 +89,8 @@ const villager_count = Villager.all.size
 fn walker_index(step: Step) -> Size { Int(step.walker.villager) }
 
 fn progress_after(steps: [Step]) -> Progress {
+  claim has_progress(steps, result)
+
   var progress: Progress = [0; villager_count]
   for step in steps { progress[walker_index(step)] += 1 }
   progress
@@ -92,6 +98,8 @@ fn progress_after(steps: [Step]) -> Progress {
 
 // For each step, how many its walker takes before it.
 fn turns_in(story: [Step]) -> List<Size> {
+  claim are_turns(result, story)
+
   List.filled_by(story.size, at => progress_after(story[..at])[walker_index(story[at])])
 }
 
@@ -104,9 +112,16 @@ fn next_positions(story: [Step], taken: [Step]) -> List<Int> {
 // The most steps that any order can start with, each of them possible, and none leaving a crossing
 // the wrong way up for good. That's the whole story if any order works.
 fn longest_start(story: [Step], crossings: [Crossing]) -> List<Step> {
+  claim if result.size < story.size {
+    not can_be_ordered(story, crossings)
+  } else {
+    result.size == story.size and interleaves(result, story) and works(result, crossings)
+  }
+
   search = Search { story, turns: turns_in(story), crossings }
   var dead_ends = Set<Progress>(), longest = List<Step>()
   search.explore([], edit dead_ends, edit longest)
+  proof settles_it(search, longest)
   longest
 }
 
@@ -114,24 +129,43 @@ type Search { story: List<Step>, turns: List<Size>, crossings: List<Crossing> }
 
 // Tries each way to go on from `taken`, with the earliest step first, until one takes every step.
 fn Search.explore(self, taken: [Step], edit dead_ends: Set<Progress>, edit longest: List<Step>) {
+  proved require are_turns(@turns, @story), @is_start(taken), @is_start(longest)
+  proved require @are_dead(dead_ends)
+  claim @is_start(longest)
+  claim longest.size == @story.size or (@are_dead(dead_ends) and @leads_nowhere(taken))
+
+  proof start_is_no_longer(self, taken)
+  proof start_is_no_longer(self, longest)
   if taken.size > longest.size { longest = taken }
   progress = progress_after(taken)
   for at, step in @story {
+    invariant @is_start(longest)
+    invariant longest.size == @story.size
+      or (taken.size < @story.size and @are_dead(dead_ends) and @has_ruled_out(taken, at))
+
     if longest.size == @story.size { return }
     if @turns[at] != progress[walker_index(step)] { continue }
 
     var next = copy progress
     next[walker_index(step)] += 1
+    prove has_progress(taken + [step], next)
     if not dead_ends.has(next) and @allows(taken, step) {
+      proof start_goes_on(self, taken, at)
       @explore(taken + [step], edit dead_ends, edit longest)
     }
+
+    proof dead_means_nowhere(self, taken + [step], next)
   }
 
+  proof no_way_on(self, taken)
+  proof dead_means_nowhere(self, taken, progress)
   dead_ends.add(progress)
 }
 
 // The last step on a stretch has to wait for every step on those that lie under it.
 fn Search.allows(self, taken: [Step], step: Step) -> Bool {
+  claim result == @may_follow(taken, step)
+
   misstep(taken, step) is none and @crossings.all(crossing => {
     crossing.top != step.line()
       or @steps_left_on(crossing.top, taken) > 1
