@@ -4,8 +4,9 @@ import ./drawing { draw, legend }
 import ./generator { Case, generate }
 import ./guide
 import ./hints
+import ./judge { fits }
 import ./notebook { Notebook }
-import ./ordering { max_steps, put_in_order }
+import ./ordering { can_be_accepted, can_be_ordered, interleaves, max_steps, put_in_order, works }
 import ./prose { bullets, paragraph, series }
 import ./report
 import ./sentences { tell_all, tell_from }
@@ -116,7 +117,22 @@ fn Inquiry.story(self) -> Text {
 }
 
 fn Inquiry.order(edit self) -> Text {
+  claim interleaves(@notebook.steps, old @notebook.steps) and @notebook.remembers(old @notebook)
+  claim if (old @notebook.steps).size <= max_steps
+      and can_be_ordered(old @notebook.steps, @case.mystery.snow.crossings) {
+    works(@notebook.steps, @case.mystery.snow.crossings)
+  } else {
+    @notebook == old @notebook
+  }
+
+  // What would spoil the game: the right routes, still refused after they've been put in order.
+  claim if (old @notebook.steps).size <= max_steps
+      and can_be_accepted(@case.mystery, old @notebook.steps) {
+    fits(@case.mystery, @notebook.steps)
+  }
+
   story = @notebook.steps
+  proof ordering.working_is_enough(@case.mystery, story)
   if story.is_empty() { return @story() }
   if story.size > max_steps {
     return "I can only order a story of up to {max_steps} steps."

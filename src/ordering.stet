@@ -43,13 +43,30 @@ pub spec fn can_be_ordered(story: [Step], crossings: [Crossing]) -> Bool {
   any order: List<Step> { interleaves(order, story) and works(order, crossings) }
 }
 
+pub spec fn is_clash(story: [Step], crossings: [Crossing]) -> Bool {
+  can_be_ordered(story, []) and not can_be_ordered(story, crossings)
+}
+
+pub spec fn can_be_accepted(mystery: Mystery, story: [Step]) -> Bool {
+  any order: List<Step> { interleaves(order, story) and fits(mystery, order) }
+}
+
 // Of the orders that work, it finds the one whose first step comes earliest in the story, then its
 // second, and so on.
 pub fn put_in_order(story: [Step], crossings: [Crossing]) -> Outcome {
+  claim (result is :ordered(_)) == can_be_ordered(story, crossings)
+  claim match result {
+    :ordered(order) => interleaves(order, story) and works(order, crossings)
+    :stuck(_) => not can_be_ordered(story, [])
+    :clashing(clash) => is_clash(story, clash)
+      and every crossing in clash { crossings.has(crossing) }
+  }
+
   trodden = crossings.filter(crossing => {
     times_trodden(story, crossing.top) > 0 and times_trodden(story, crossing.under) > 0
   })
 
+  proof only_trodden_crossings_count(story, crossings, trodden)
   order = longest_start(story, trodden)
   if order.size == story.size { return :ordered(order) }
 
@@ -74,6 +91,10 @@ fn fewest_clashing(story: [Step], crossings: [Crossing]) -> List<Crossing> {
 
 // Those with the first crossing come before those without it, and likewise for each later one.
 fn sublists(crossings: [Crossing]) -> List<List<Crossing>> {
+  claim every sublist in result {
+    every crossing in sublist { crossings.has(crossing) }
+  }
+
   var lists: List<List<Crossing>> = [[]]
   for crossing in reverse crossings { lists = lists.map(rest => [crossing] + rest) + lists }
   lists

@@ -1,6 +1,7 @@
 // Tells the player what the judge made of their story, or why it can't be put in order.
 import ./judge { Verdict, fits, verdict }
 import ./mystery { Mystery }
+import ./ordering { can_be_ordered, is_clash }
 import ./prose { bullets, clue_text, paragraph, prints, series }
 import ./sentences { tell_numbered }
 import ./snow { Crossing, Snow, Stretch }
@@ -106,11 +107,15 @@ fn last_number(story: [Step], line: Line) -> Int {
 }
 
 pub fn on_getting_stuck(story: [Step], positions: [Int]) -> Text {
+  proved require not can_be_ordered(story, [])
+
   steps = positions.map(at => tell_numbered(story, at)).join("\n")
   "No order makes every step possible. At best, it gets stuck here:\n{steps}"
 }
 
 pub fn on_clash(story: [Step], crossings: [Crossing]) -> Text {
+  proved require is_clash(story, crossings)
+
   demands = crossings.map(crossing => {
     Crossing { top, under } = crossing
     "{top} lies on top of {under}, so step {last_number(story, top)} must follow step "

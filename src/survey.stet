@@ -33,9 +33,10 @@ fn in_neutral_order(stretches: [Stretch]) -> List<Stretch> {
 
 // The crossings in the order that `tracks` shows them.
 pub fn listed_crossings(snow: Snow) -> List<Crossing> {
-  in_neutral_order(snow.stretches).flat_map(stretch => {
-    snow.crossings.filter(crossing => crossing.top == stretch.line)
-  })
+  claim is_permutation(result, snow.crossings)
+
+  rows = in_neutral_order(snow.stretches).map(stretch => stretch.line)
+  snow.crossings.sorted_by(crossing => rows.find(crossing.top) else panic("only stretches cross"))
 }
 
 pub fn tracks(snow: Snow) -> Text {

@@ -73,3 +73,37 @@ pub proof fn fits_if_it_works(mystery: Mystery, order: [Step], accepted: [Step])
     is_trodden_later(order, crossing.top, crossing.under)
   }
 }
+
+pub proof fn working_is_enough(mystery: Mystery, story: [Step]) {
+  claim if can_be_accepted(mystery, story) {
+    can_be_ordered(story, mystery.snow.crossings) and every order: List<Step> {
+      if interleaves(order, story) and works(order, mystery.snow.crossings) { fits(mystery, order) }
+    }
+  }
+
+  prove every accepted: List<Step> {
+    every order: List<Step> {
+      if fits(mystery, accepted)
+          and interleaves(order, accepted)
+          and works(order, mystery.snow.crossings) {
+        fits(mystery, order)
+      }
+    }
+  } by {
+    fits_if_it_works(mystery, order, accepted)
+  }
+}
+
+proof fn only_trodden_crossings_count(story: [Step], crossings: [Crossing], trodden: [Crossing]) {
+  require every crossing: Crossing {
+    trodden.has(crossing)
+      == (crossings.has(crossing) and treads(story, crossing.top) and treads(story, crossing.under))
+  }
+
+  claim every order: List<Step> {
+    if interleaves(order, story) { works(order, trodden) == works(order, crossings) }
+  } by {
+    loses_no_step(order, story)
+    permutation_has_same_items(order, story)
+  }
+}
