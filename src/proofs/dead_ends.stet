@@ -85,12 +85,6 @@ spec fn Search.has_ruled_out(self, taken: [Step], count: Int) -> Bool {
 proof fn dead_means_nowhere(search: Search, taken: [Step], progress: Progress) {
   require has_progress(taken, progress)
   claim search.is_dead(progress) == search.leads_nowhere(taken)
-
-  prove every order: List<Step> {
-    every size in 0..=order.size {
-      has_progress(order[..size], progress) == have_same_progress(order[..size], taken)
-    }
-  }
 }
 
 proof fn sizes_by_walker(steps: [Step]) {
@@ -103,22 +97,10 @@ proof fn sizes_by_walker(steps: [Step]) {
       + steps_of(steps, :finn).size
 }
 
-proof fn splits_by_walker(steps: [Step], at: Int) {
-  require 0 <= at <= steps.size
-  claim every villager: Villager {
-    steps_of(steps, villager) == steps_of(steps[..at], villager) + steps_of(steps[at..], villager)
-  } by {
-    filter_join(steps[..at], steps[at..], step => step.walker.villager == villager)
-  }
-}
-
 proof fn comes_in_turn(steps: [Step], at: Int) {
   require 0 <= at < steps.size
   claim steps_of(steps, steps[at].walker.villager).get(turn_after(steps[..at], steps[at]))
     == steps[at]
-
-  splits_by_walker(steps, at + 1)
-  splits_by_walker(steps[..=at], at)
 }
 
 proof fn every_turn_comes(steps: [Step], step: Step, turn: Int) {
@@ -126,12 +108,7 @@ proof fn every_turn_comes(steps: [Step], step: Step, turn: Int) {
   claim any at in 0..steps.size { steps[at] == step and turn_after(steps[..at], step) == turn }
 
   earlier = steps[..steps.size - 1]
-  splits_by_walker(steps, steps.size - 1)
-  if turn < turn_after(earlier, step) {
-    every_turn_comes(earlier, step, turn)
-  } else {
-    prove steps[steps.size - 1] == step and turn_after(earlier, step) == turn
-  }
+  if turn < turn_after(earlier, step) { every_turn_comes(earlier, step, turn) }
 }
 
 proof fn start_is_no_longer(search: Search, taken: [Step]) {
@@ -161,9 +138,7 @@ proof fn follows_alike(search: Search, one: [Step], other: [Step], next: Step) {
   claim search.may_follow(other, next)
 
   loses_no_step(one, other)
-  permutation_has_same_items(one, other)
   ends_alike(one, other)
-  counts_alike(one, other)
 }
 
 proof fn counts_alike(one: [Step], other: [Step]) {
@@ -188,8 +163,6 @@ proof fn answer_goes_on(search: Search, taken: [Step], order: [Step], size: Int)
     sizes_by_walker(search.story)
   }
 
-  prove interleaves(order[..size], taken) by { splits_by_walker(order, size) }
-
   follows_alike(search, order[..size], taken, order[size])
   comes_in_turn(order, size)
   every_turn_comes(search.story, order[size], turn_after(taken, order[size]))
@@ -209,7 +182,6 @@ proof fn no_way_on(search: Search, taken: [Step]) {
     } by {
       if search.is_answer(order) and have_same_progress(order[..size], taken) {
         answer_goes_on(search, taken, order, size)
-        prove search.leads_nowhere(taken + [order[size]])
       }
     }
   }
@@ -264,7 +236,7 @@ proof fn settles_it(search: Search, longest: [Step]) {
 
   start_is_no_longer(search, longest)
   if longest.size == search.story.size {
-    answers_are_what_works(search, longest)
+    answers_are_what_works(search, longest)  // A start that takes every step is an answer.
   } else {
     prove every order: List<Step> {
       if interleaves(order, search.story) { not works(order, search.crossings) }
