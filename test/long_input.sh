@@ -18,3 +18,18 @@ grep -q '^10000\. Edith walks' replies
 grep -q "^That can't have happened" replies
 grep -q '^It begins to snow again' replies
 [ "$(grep -c "$(printf '\033')" replies)" = 0 ]
+
+# So do revising such a story by sentence and by name, and 100,000 insertions nested in one line.
+{
+  for _ in $(seq 5000); do echo 'Edith walks to Gate, Forge'; done
+  printf 'before 1 Finn backs'
+  for _ in $(seq 10000); do printf ' Gate→X,'; done
+  printf '\norder\nerase Finn\nundo\n'
+  for _ in $(seq 100000); do printf 'after 1 '; done
+} > input
+"$PROGRAM" --case 11 < input > replies
+
+[ "$(grep -c '^20000\. Edith walks' replies)" = 2 ]
+[ "$(grep -c '^10000\. Edith walks' replies)" = 2 ]
+grep -q '^I can only order a story of up to 40 steps' replies
+grep -q '^Say "before 3 Ada walks to Oak"' replies
