@@ -54,6 +54,10 @@ often as you like. If you're stuck, there are `hint`, `nudge` and `solution`. Th
 A sentence can also name stretches as the game prints them, as in `Finn backs Gate→X`. `new` opens
 another case, and `undo` brings back the one before it.
 
+You can also work one person at a time. Tell each route by itself, and `order` interleaves them, or
+says why no order works. It takes up to 40 steps. `erase Finn` removes one walker's steps, and
+`before 3 Finn walks to X` or `after 3 …` puts steps into the middle of the story.
+
 ## How sure it is
 
 **Proved,** for every case and every story (src/judge.stet): a story is accepted exactly when all of these hold.
@@ -74,13 +78,20 @@ The first and last rest on a proof that the solver finds exactly the endings tha
 (src/solver.stet and src/proofs/).
 
 **Proved** of your story (src/notebook.stet) and of the help (src/hints.stet):
-- Adding, `erase`, `move` and `clear` make just the change that's asked for. `undo` goes back through
-  every version since the case was opened, and passes over a change that did nothing.
+- Adding, `before`, `after`, `erase`, `move` and `clear` make just the change that's asked for. `undo` goes
+  back through every version since the case was opened, and passes over a change that did nothing.
 - `new` puts the open case away whole, with its story, that story's versions and its hints. Nothing touches
   it until `undo`, with no change left to take back, returns to the last one put away (src/game.stet).
 - The fact behind each hint holds in every accepted story.
 - A nudge finds your story complete exactly when it's accepted. A step that it offers leads on to an
   accepted story, and one that it blames is the first after which there's none.
+
+**Proved** of `order` (src/game.stet, src/ordering.stet and src/proofs/):
+- It never adds, drops or alters a step, or swaps two steps of one walker, and one `undo` takes back its change.
+- If any order of a story of up to 40 steps works, it leaves one that does. Otherwise it changes nothing.
+- It says that no order makes every step possible only when none does. It lists crossings only when some
+  order is possible, and no possible order keeps them all.
+- If some interleaving of your routes, of up to 40 steps, would be accepted, it leaves one that's accepted.
 
 These proofs stop short of the words that you type and read, and of the drawn map. They don't say that
 making a case ever finishes, or that the game can't stop on one of its own checks.
@@ -99,5 +110,10 @@ It's proved that no case gets past either check.
 - A level and a number always give the same case. Three are pinned in full in src/golden/, and 87 by
   checksums in test/same_cases.sh.
 - A sentence that names only stretches writes down one step for each, and no other.
+- Which working order `order` picks, that it leaves a working story alone, where it says that a story gets
+  stuck, and that the crossings it lists are the fewest and earliest. These are compared with trying every
+  order of 3,000 short stories.
+- `order` answers within two seconds, on 200 stories of four walkers with ten steps each (test/order_in_time.stet).
+- A sentence after `before` or `after` is read as if the story stopped there.
 - Reading what you type, including which steps a number names, and the wording of clues, hints and replies.
 - Which facts are offered as hints, and that following the nudges solves a case.
