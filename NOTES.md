@@ -5,8 +5,7 @@
 - **What counts as evidence?** Taken as true facts beside the tracks, such as a dropped scarf or someone seen at a window.
 - **May someone walk backward over fresh snow?** Taken as no: the spec only has them step back in their own prints.
 - **May someone step backward while carrying?** Taken as yes, and it deepens the prints.
-- **Which refusal does `before 99` get, with both a bad number and no sentence?** Taken as the number's, which is read first.
-- **Is a faulty command, as in `before 2 erase 99`, "a command in its place"?** Taken as yes, since mending it wouldn't help.
+- **What does `nudge Finn` say when his next step has to wait for someone else's?** Taken as "no step to offer". Saying that it "could come next" would break rule 8, since typing it in would send the story astray.
 
 ## Rules that must always hold
 1. An accepted story accounts for every print, and invents none.
@@ -23,6 +22,8 @@
 12. `order` never adds, drops or alters a step, or swaps two steps of one walker.
 13. `order` says that no order works only when none does.
 14. If some interleaving of my routes, of up to 40 steps, would be accepted, then `order` leaves one that's accepted.
+15. `nudge Finn` never offers another walker's step.
+16. Asking for a nudge changes nothing: not my story, not what `undo` takes back, and not the next hint.
 
 ## Other rules that a player would notice
 The game's `rules` and `help` pages (src/guide.stet) give the rules of the snow and the commands.
@@ -32,6 +33,8 @@ The game's `rules` and `help` pages (src/guide.stet) give the rules of the snow 
 - The first clue is always that the missing walker isn't at home. There's at least one more, and each of those is needed to settle the ending.
 - In every case everyone leaves home, someone is carried, someone has to step backward, and the ending can't be settled without the crossings.
 - No hint says where the missing walker is.
+- `nudge Finn` offers a step of Finn's that can come right after the story so far, and lead on to an accepted story. A carry is the carrier's step. It's plain `nudge`'s step if that's his, and otherwise one that leaves the fewest steps to tell, always the same for the same story. If there's none, it says that it has no step to offer for him. Of a story that's astray or complete, it says what plain `nudge` does.
+- One word after `nudge` is read as a name, which may be the missing walker's, and is refused as in a sentence if it names nobody in this case. With more words, the line isn't a command.
 - Any step can be written down, even an impossible one, so that routes can be told first and ordered later.
 - Any start of a name will do for it, except "in" and "for".
 - A sentence goes all forward or all backward. One that turns around, as in "to X and back to the Oak", is refused.
@@ -41,7 +44,7 @@ The game's `rules` and `help` pages (src/guide.stet) give the rules of the snow 
 - A refusal lists impossible steps if there are any, or else differences in the snow, or else who's left outdoors and which clues are contradicted.
 - A route or a row of `tracks` that's wider than 80 columns is broken, with as much on each line as fits. A route breaks before a sign, and goes on after nine spaces. A row of `tracks` breaks after a comma, and goes on under "Lies on top of". No line ends in a space.
 - `erase Finn` removes Finn's own steps, keeps those in which he's carried, and prints the story even if he had none. A word that doesn't start the name of someone in this case is read as a number.
-- `before 3 SENTENCE` and `after 3 SENTENCE` read the sentence as if the story stopped there, put its steps there, and print the story. Later steps are only renumbered. The number may be a range. A bad number is refused as in `move`, and then a bad sentence as it is alone. With no sentence, or a command in its place, the reply is `Say "before 3 Ada walks to Oak".`
+- `before 3 SENTENCE` and `after 3 SENTENCE` read the sentence as if the story stopped there, put its steps there, and print the story. Later steps are only renumbered. The number may be a range. A bad number is refused first, as in `move`, even with no sentence. Then a bad sentence is refused as it is alone. With no sentence, or a command in its place, even a faulty one, the reply is `Say "before 3 Ada walks to Oak".`
 - `order` interleaves the walkers' steps, and answers within two seconds. A carry is the carrier's step. An order works if every step is possible and, at each crossing of two stretches that the story treads, the top one is trodden last. All else is left to `submit`, which judges the story in the order that it has.
 - Of the orders that work, `order` takes the one whose first step has the lowest present number, then its second, and so on. It leaves alone a story that's empty, has more than 40 steps, works already or has no order that works, and says why.
 - If no order makes every step possible, `order` takes the one that starts with the most possible steps, ignoring crossings and with ties as above. It lists each walker's next step from there, lowest number first.
