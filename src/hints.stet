@@ -2,7 +2,7 @@
 import ./judge { accepts, fits }
 import ./mystery { Clue, Mystery }
 import ./sentences { tell }
-import ./solver { endings }
+import ./solver { endings, steps_to_try }
 import ./story { Line, Step, ends_at, whereabouts }
 import ./village { Person, Place }
 
@@ -90,7 +90,7 @@ fn completion(mystery: Mystery, opening: [Step]) -> List<Step>? {
   endings(mystery, opening).first()?.story
 }
 
-type Advice = submit | go_on(Step) | astray(at: Int)
+type Advice = submit | go_on(Step) | astray(at: Int) | no_step_for(Person)
 
 // A step that could come next, or else the first one from which the story can't be saved.
 fn advice(mystery: Mystery, story: [Step]) -> Advice {
@@ -110,10 +110,30 @@ fn advice(mystery: Mystery, story: [Step]) -> Advice {
   :astray(story.size.partition_point(at => completion(mystery, story[..=at]) is not none))
 }
 
-pub fn nudge(mystery: Mystery, story: [Step]) -> Text {
-  match advice(mystery, story) {
+// The same, except that only this walker's steps are offered.
+fn advice_about(mystery: Mystery, story: [Step], walker: Person) -> Advice {
+  plain = advice(mystery, story)
+  if plain is :go_on(step) and step.walker != walker {
+    return :go_on(next_step_of(mystery, story, walker) else return :no_step_for(walker))
+  }
+
+  plain
+}
+
+// The walker's first step in a completion may have to wait for someone else's, so each step is
+// tried as the very next. Taking the one with the shortest completion avoids needless detours.
+fn next_step_of(mystery: Mystery, story: [Step], walker: Person) -> Step? {
+  wholes = steps_to_try(mystery, walker).filter_map(step => completion(mystery, story + [step]))
+  shortest = try wholes.min_by(whole => whole.size)
+  shortest[story.size]
+}
+
+pub fn nudge(mystery: Mystery, story: [Step], about: Person? = none) -> Text {
+  given = about.map(walker => advice_about(mystery, story, walker)) else advice(mystery, story)
+  match given {
     :submit => "Your story is complete. Type \"submit\"."
     :go_on(step) => "Nothing is wrong so far. This could come next: {tell(step)}"
+    :no_step_for(walker) => "Nothing is wrong so far, but I have no step to offer for {walker}."
     :astray(at) =>
       "Your story goes astray at step {at + 1}. This can't come there: {tell(story[at])}"
   }

@@ -1,7 +1,8 @@
 import ./generator { Case, CaseId, Level, generate }
-import ./samples { ada, backs, elopement, elopement_case, line, walks }
+import ./samples { ada, backs, bram, elopement, elopement_case, line, walks }
 import ./sentences { read }
 import ./snow { snow_left }
+import ./story { Gait, misstep }
 import ./words { split }
 
 // Bram can't have stepped back home, since that would have put his prints on top of Ada's.
@@ -70,5 +71,64 @@ test "typing in each nudge solves a case, and a step that's told twice is pointe
   for at, step in truth {
     expect nudge(mystery, truth[..=at] + truth[at..])
       == "Your story goes astray at step {at + 2}. This can't come there: {tell(step)}"
+  }
+}
+
+test "a nudge about one person doesn't offer a step that has to wait for someone else's" {
+  mystery = elopement_case().mystery
+  story = elopement()
+
+  // Ada's way back lies on top of Bram's first stretch.
+  expect nudge(mystery, story[..2], ada)
+    == "Nothing is wrong so far, but I have no step to offer for Ada."
+  expect nudge(mystery, story[..3], ada)
+    == "Nothing is wrong so far. This could come next: Ada steps back from X to the Oak."
+
+  // Bram can't pick her up until she's back, and then the step is his and not hers.
+  expect advice_about(mystery, story[..4], bram) == :no_step_for(bram)
+  expect advice_about(mystery, story[..5], bram) == :go_on(story[5])
+  expect advice_about(mystery, story[..5], ada) == :no_step_for(ada)
+}
+
+test "a story that's astray or complete gets the plain nudge, whoever is asked about" {
+  mystery = elopement_case().mystery
+  story = each(elopement(), elopement()[..2] + [backs(ada, :x, :oak)])
+  expect nudge(mystery, story, each(ada, bram)) == nudge(mystery, story)
+}
+
+// Tries every place, gait and rider, and gives the length of the shortest story after each step.
+fn ways_on(mystery: Mystery, story: [Step], walker: Person) -> Map<Step, Int> {
+  var riders: List<Person?> = [none], ways = Map<Step, Int>()
+  for person in mystery.people { riders.push(person) }
+  for to in Place.all {
+    for gait in Gait.all {
+      for rider in riders {
+        step = Step { walker, from: whereabouts(story, walker), to, gait, rider }
+        if misstep(story, step) is none and completion(mystery, story + [step]) is some(whole) {
+          ways[step] = whole.size
+        }
+      }
+    }
+  }
+
+  ways
+}
+
+test "a nudge about one person takes their shortest way on, and the plain nudge's if it can" {
+  set_time_limit(120s)
+  Case { mystery, truth, .. } = generate(CaseId { level: each(Level.all), number: each(2, 3) })
+  for told in 0..truth.size {
+    story = truth[..told]
+    :go_on(plain) = advice(mystery, story) else continue
+    for walker in mystery.people {
+      ways = ways_on(mystery, story, walker)
+      given = advice_about(mystery, story, walker)
+      if plain.walker == walker { expect given == :go_on(plain) }
+      if ways.is_empty() {
+        expect given == :no_step_for(walker)
+      } else {
+        expect given is :go_on(step) and ways.get(step) == ways.values().min()
+      }
+    }
   }
 }

@@ -203,6 +203,11 @@ fn rules_out_shelter(clue: Clue, person: Person, place: Place) -> Bool {
   clue == :absent(person, place) or (clue is :seen(who, house) and who == person and house != place)
 }
 
+// This walker's steps along each of the tracks, whether or not a story could have them.
+pub fn steps_to_try(mystery: Mystery, walker: Person) -> List<Step> {
+  mystery.snow.stretches.flat_map(stretch => steps_by(walker, stretch, mystery.people))
+}
+
 // Every step that could have been taken in these prints.
 fn steps_along(stretch: Stretch, people: [Person]) -> List<Step> {
   claim every step: Step { result.has(step) == could_tread(step, stretch, people) }
