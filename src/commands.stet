@@ -25,7 +25,7 @@ pub type Command =
   | sketch
   | submit
   | hint
-  | nudge
+  | nudge(Person?)
   | solution
   | open(CaseId)
   | quit
@@ -64,7 +64,8 @@ fn read_command(typed: Typed, case: Case, story: [Step]) -> Command? {
     ["sketch"] => :sketch
     ["submit" | "check"] => :submit
     ["hint"] => :hint
-    ["nudge"] => :nudge
+    ["nudge"] => :nudge(none)
+    ["nudge", name] => :nudge(sentences.read_person(name, case.mystery.people))
     ["solution"] => :solution
     ["new", ..] => :open(read_case_id(typed.words[1..], case.id))
     ["quit" | "exit"] => :quit

@@ -86,7 +86,7 @@ fn Game.obey(edit self, command: Command) -> Text {
     :sketch => @current.sketch()
     :submit => report.on_story(@current.case.mystery, @current.notebook.steps)
     :hint => @current.hint()
-    :nudge => paragraph(hints.nudge(@current.case.mystery, @current.notebook.steps))
+    :nudge(about) => paragraph(hints.nudge(@current.case.mystery, @current.notebook.steps, about))
     :solution => @current.solution()
     :open(id) => {
       @put_away.push(replace(edit @current, Inquiry { case: generate(id) }))

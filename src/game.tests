@@ -213,7 +213,17 @@ test "a bad sentence that's put in is refused as it is alone" {
 }
 
 test "only a sentence can be put in" {
-  command = each("", "quit", "new", "look back", "erase 9", "erase ada", "after 1 ada walks x")
+  command = each(
+    "",
+    "quit",
+    "new",
+    "look back",
+    "erase 9",
+    "erase ada",
+    "nudge ada",
+    "nudge cora",
+    "after 1 ada walks x",
+  )
   expect reply(["ada walks oak x", each("before", "after 1 {command}")])
     == "Say \"before 3 Ada walks to Oak\"."
 }
@@ -326,8 +336,28 @@ test "hints come one at a time, until they run out" {
     """
 }
 
+test "nudge takes the start of one name in this case, even one that's also a verb" {
+  expect reply([each("nudge b", "nudge Br", "NUDGE BRAM.")])
+    == "Nothing is wrong so far. This could come next: Bram walks from the Forge to\nthe Well."
+  for word in ["cora", "adam", "oak", "1", "walks", "c"] {
+    expect reply(["nudge {word}"]) == "There's no \"{word}\" in this case, only Ada and Bram."
+  }
+}
+
+test "nudge with two more words is read as a sentence" {
+  expect reply(["nudge ada bram"]) == reply(["dance"])
+  expect reply(["nudge b oak"]) == "There's no \"nudge\" in this case, only Ada and Bram."
+}
+
+test "a nudge leaves the story, undo and the next hint as they were" {
+  told = ["hint", "ada walks oak x", each("story", "bram walks well", "ada backs oak")]
+  asked = each("nudge", "nudge ada", "nudge bram", "nudge cora")
+  next = each("story", "undo", "hint")
+  expect reply(told + [asked, next]) == reply(told + [next])
+}
+
 const vocabulary = "ada bram a b walks backs carries back from to oak x mill inn well 1 2 1-2 0 "
-  + "before after erase move undo clear look map é"
+  + "before after erase move undo clear look map nudge é"
 
 test "no line breaks the game" {
   var game = Game.new(elopement_case()), rng = random.new(1)

@@ -30,6 +30,7 @@ pub const help = """
   Get help, or move on
     hint                       learn something that must have happened
     nudge                      get a next step, or see where your story strays
+    nudge Ada                  the same, but the next step is one of her own
     solution                   give up, and learn what happened
     new / new hard 12          open another case: easy, medium or hard
     undo                       with no change left, return to the case before

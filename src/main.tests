@@ -371,3 +371,98 @@ test "order takes 40 steps, and no more" {
       4. Finn walks from the Gate to X.
     """
 }
+
+const could_come = "Nothing is wrong so far. This could come next:"
+const no_step = "Nothing is wrong so far, but I have no step to offer for"
+
+test "a nudge about Finn follows his route, where a plain one tells of Edith" with scenarios {
+  scenarios.run(main, autostart: false, () => {
+    expect_dialog(:easy, 11, [
+      ("nudge", "{could_come} Edith walks from the Forge to\nthe Well."),
+      ("nudge Finn", "{could_come} Finn walks from the Hall to the\nGate."),
+      ("nudge Edith", "{could_come} Edith walks from the Forge to\nthe Well."),
+      ("Finn walks to Gate", "  1. Finn walks from the Hall to the Gate."),
+      ("nudge f", "{could_come} Finn walks from the Gate to X."),
+      ("Finn walks to X", "  2. Finn walks from the Gate to X."),
+      ("nudge FIN", "{could_come} Finn steps back from X to the\nGate."),
+    ])
+  })
+}
+
+test "a carry is offered for the carrier, and not for the one who's carried" {
+  story = "Edith walks to Well, Barn"
+  expect reply_after(story, "nudge Edith")
+    == "{could_come} Edith carries Bram from the\nBarn to the Forge."
+  expect reply_after(story, "nudge Bram") == "{no_step} Bram."
+  expect reply_after("{story}\nFinn walks to Gate, X\nFinn backs to Gate", "nudge Finn")
+    == "{no_step} Finn."
+}
+
+test "a nudge about one person blames anyone's step" with scenarios {
+  story = "Finn walks to Gate\nEdith walks to Barn"
+  astray = """
+    Your story goes astray at step 2. This can't come there: Edith walks from the
+    Forge to the Barn.
+    """
+  scenarios.run(main, autostart: false, () => {
+    expect_replies("--case 11", story, [
+      ("nudge Finn", astray),
+      ("nudge Bram", astray),
+      ("undo", finns_story("  1. Finn walks from the Hall to the Gate.", "Hall > Gate")),
+      ("nudge Finn", "{could_come} Finn walks from the Gate to X."),
+    ])
+  })
+}
+
+test "a nudge about one person says when the story is complete" with scenarios {
+  story = """
+    Finn walks to Gate, X
+    Finn backs to Gate
+    Edith walks to Well, Barn
+    Edith carries Bram to Forge
+    Edith walks to Gate
+    """
+  scenarios.run(main, autostart: false, () => {
+    expect_replies("--case 11", story, [
+      ("nudge Edith", "{could_come} Edith carries Finn back from\nthe Gate to the Forge."),
+      (
+        "Edith carries Finn back to Forge",
+        "  8. Edith carries Finn back from the Gate to the Forge.",
+      ),
+      ("nudge Edith", "Your story is complete. Type \"submit\"."),
+      ("nudge Bram", "Your story is complete. Type \"submit\"."),
+    ])
+  })
+}
+
+test "nudges, given or refused, use up no hint and no undo" with scenarios {
+  hint = "  - Somebody must have stepped backward in the prints on"
+  scenarios.run(main, autostart: false, () => {
+    expect_dialog(:easy, 11, [
+      ("Finn walks to Gate", "  1. Finn walks from the Hall to the Gate."),
+      ("hint", "{hint} Gate→X."),
+      ("nudge Ada", "There's no \"ada\" in this case, only Bram, Edith and Finn."),
+      ("nudge Finn now", "I didn't follow that. Type \"help\" to see what you can say."),
+      ("before 1 nudge Finn", "Say \"before 3 Ada walks to Oak\"."),
+      ("nudge Edith", "{could_come} Edith walks from the Forge to\nthe Well."),
+      ("hint", "{hint} Gate→X.\n{hint} Forge→Gate."),
+      ("undo", "Your story is empty."),
+      ("undo", "There's nothing to undo."),
+    ])
+  })
+}
+
+test "nudges follow the missing walker until she's picked up" with scenarios {
+  story = "Ada walks to Pond, Yew, X\nAda backs to Yew"
+  expect reply_after("", "nudge Finn", 36) == "{could_come} Finn walks from the Lodge to\nthe Pond."
+  scenarios.run(main, autostart: false, () => {
+    expect_replies("--case 36", story, [
+      ("nudge Ada", "{could_come} Ada steps back from the Yew to\nthe Pond."),
+      ("Ada backs to Pond", "  5. Ada steps back from the Yew to the Pond."),
+      ("Finn walks to Pond", "  6. Finn walks from the Lodge to the Pond."),
+      ("Edith walks to Forge", "  7. Edith walks from the Hall to the Forge."),
+      ("nudge Finn", "{could_come} Finn carries Ada from the Pond\nto the Forge."),
+      ("nudge Ada", "{no_step} Ada."),
+    ])
+  })
+}

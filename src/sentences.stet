@@ -211,7 +211,7 @@ fn next<T>(edit rest: List<T>) -> T {
   rest.remove(0)
 }
 
-fn read_person(word: Str, people: [Person]) -> Person {
+pub fn read_person(word: Str, people: [Person]) -> Person {
   person = person_named(word, people)
   names = series(people.map(each => "{each}"))
   person else fail Mistake { message: "There's no \"{word}\" in this case, only {names}." }
