@@ -3,7 +3,7 @@ import ./judge { accepts, fits }
 import ./mystery { Clue, Mystery }
 import ./sentences { tell }
 import ./solver { endings, steps_to_try }
-import ./story { Line, Step, ends_at, whereabouts }
+import ./story { Line, Step, ends_at, lines_walked, whereabouts }
 import ./village { Person, Place }
 
 type Fact = stepped_back(Line) | carried(Person) | ended(Person, Place)
@@ -121,11 +121,30 @@ fn advice_about(mystery: Mystery, story: [Step], walker: Person) -> Advice {
 }
 
 // The walker's first step in a completion may have to wait for someone else's, so each step is
-// tried as the very next. Taking the one with the shortest completion avoids needless detours.
+// tried as the very next.
 fn next_step_of(mystery: Mystery, story: [Step], walker: Person) -> Step? {
   wholes = steps_to_try(mystery, walker).filter_map(step => completion(mystery, story + [step]))
-  shortest = try wholes.min_by(whole => whole.size)
+
+  // Someone could back around a ring forever, so that's only offered where it's no detour.
+  direct = try completion(mystery, story)
+  useful = wholes.filter(
+    whole => whole.size == direct.size or not backs_along_ring(story, whole[story.size])
+  )
+  shortest = try useful.min_by(whole => whole.size)
   shortest[story.size]
+}
+
+// Whether this is a backward step, and more of them could bring its walker to where it started.
+fn backs_along_ring(story: [Step], step: Step) -> Bool {
+  prints = lines_walked(story.filter(earlier => earlier.walker == step.walker))
+  var reached = Set.of([step.to])
+  for _ in prints {
+    for line in prints {
+      if reached.has(line.toe) { reached.add(line.heel) }
+    }
+  }
+
+  step.gait == :backward and reached.has(step.from)
 }
 
 pub fn nudge(mystery: Mystery, story: [Step], about: Person? = none) -> Text {

@@ -114,14 +114,31 @@ fn ways_on(mystery: Mystery, story: [Step], walker: Person) -> Map<Step, Int> {
   ways
 }
 
+// Tries every way of stepping back that repeats none of the steps from position `start` on.
+fn can_back_to(story: [Step], walker: Person, goal: Place, start: Size) -> Bool {
+  here = whereabouts(story, walker)
+  here == goal or Place.all.any(to => {
+    step = backs(walker, here, to)
+    misstep(story, step) is none
+      and not story[start..].has(step)
+      and can_back_to(story + [step], walker, goal, start)
+  })
+}
+
 test "a nudge about one person takes their shortest way on, and the plain nudge's if it can" {
   set_time_limit(120s)
   Case { mystery, truth, .. } = generate(CaseId { level: each(Level.all), number: each(2, 3) })
   for told in 0..truth.size {
     story = truth[..told]
     :go_on(plain) = advice(mystery, story) else continue
+    fewest = completion(mystery, story)?.size
     for walker in mystery.people {
-      ways = ways_on(mystery, story, walker)
+      var ways = ways_on(mystery, story, walker)
+      ways.retain(
+        (step, size) => size == fewest
+          or not (step.gait == :backward
+            and can_back_to(story + [step], walker, step.from, story.size))
+      )
       given = advice_about(mystery, story, walker)
       if plain.walker == walker { expect given == :go_on(plain) }
       if ways.is_empty() {

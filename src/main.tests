@@ -466,3 +466,18 @@ test "nudges follow the missing walker until she's picked up" with scenarios {
     ])
   })
 }
+
+test "a walker who has come full circle isn't nudged backward around it" {
+  story = "Cora walks to Yew, X\nAda walks to Gate, Dairy\nAda carries Finn to Mill"
+  expect reply_after(story, "nudge Ada", 3) == "{no_step} Ada."
+
+  // Once she has set out on that lap, she's helped to finish it.
+  expect reply_after("{story}\nAda backs to Dairy, Gate", "nudge Ada", 3)
+    == "{could_come} Ada steps back from the Gate to\nthe Mill."
+}
+
+// Gate→Dairy lies on top of Cora's first stretch, which this story hasn't told yet.
+test "a lap backward is offered where the crossings call for one" {
+  expect reply_after("Ada walks to Gate, Dairy\nAda carries Finn to Mill", "nudge Ada", 3)
+    == "{could_come} Ada steps back from the Mill to\nthe Dairy."
+}
