@@ -48,6 +48,8 @@ fn Game.obey(edit self, command: Command) -> Text {
     @put_away == old @put_away and @current.case == old @current.case
   }
 
+  claim if command is :nudge(_) { identical(self, old self) }
+
   match command {
     :help => guide.help
     :rules => guide.rules

@@ -112,6 +112,23 @@ fn advice(mystery: Mystery, story: [Step]) -> Advice {
 
 // The same, except that only this walker's steps are offered.
 fn advice_about(mystery: Mystery, story: [Step], walker: Person) -> Advice {
+  claim if result is :go_on(step) {
+    step.walker == walker and can_be_finished(mystery, story + [step])
+  }
+
+  claim if result is :no_step_for(person) {
+    person == walker
+      and can_be_finished(mystery, story)
+      and not fits(mystery, story)
+      and can_only_circle(mystery, story, walker)
+  }
+
+  claim if advice(mystery, story) is :go_on(step) and step.walker != walker {
+    result is :go_on(_) | :no_step_for(_)
+  } else {
+    result == advice(mystery, story)
+  }
+
   plain = advice(mystery, story)
   if plain is :go_on(step) and step.walker != walker {
     return :go_on(next_step_of(mystery, story, walker) else return :no_step_for(walker))
@@ -120,9 +137,24 @@ fn advice_about(mystery: Mystery, story: [Step], walker: Person) -> Advice {
   plain
 }
 
+// No step of this walker's could come next, unless it's backward along a ring.
+spec fn can_only_circle(mystery: Mystery, story: [Step], walker: Person) -> Bool {
+  every step: Step {
+    if step.walker == walker and can_be_finished(mystery, story + [step]) {
+      backs_along_ring(story, step)
+    }
+  }
+}
+
 // The walker's first step in a completion may have to wait for someone else's, so each step is
 // tried as the very next.
 fn next_step_of(mystery: Mystery, story: [Step], walker: Person) -> Step? {
+  claim if result is some(step) {
+    step.walker == walker and can_be_finished(mystery, story + [step])
+  }
+
+  claim if result is none { can_only_circle(mystery, story, walker) }
+
   wholes = steps_to_try(mystery, walker).filter_map(step => completion(mystery, story + [step]))
 
   // Someone could back around a ring forever, so that's only offered where it's no detour.
@@ -136,6 +168,8 @@ fn next_step_of(mystery: Mystery, story: [Step], walker: Person) -> Step? {
 
 // Whether this is a backward step, and more of them could bring its walker to where it started.
 fn backs_along_ring(story: [Step], step: Step) -> Bool {
+  claim if result { step.gait == :backward }
+
   prints = lines_walked(story.filter(earlier => earlier.walker == step.walker))
   var reached = Set.of([step.to])
   for _ in prints {

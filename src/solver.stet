@@ -205,6 +205,15 @@ fn rules_out_shelter(clue: Clue, person: Person, place: Place) -> Bool {
 
 // This walker's steps along each of the tracks, whether or not a story could have them.
 pub fn steps_to_try(mystery: Mystery, walker: Person) -> List<Step> {
+  claim every step in result { step.walker == walker }
+  claim every story: List<Step> {
+    if fits(mystery, story) {
+      every step in story {
+        if step.walker == walker { result.has(step) }
+      }
+    }
+  }
+
   mystery.snow.stretches.flat_map(stretch => steps_by(walker, stretch, mystery.people))
 }
 
