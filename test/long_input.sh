@@ -33,3 +33,17 @@ grep -q '^It begins to snow again' replies
 [ "$(grep -c '^10000\. Edith walks' replies)" = 2 ]
 grep -q '^I can only order a story of up to 40 steps' replies
 grep -q '^Say "before 3 Ada walks to Oak"' replies
+
+# So do nudges about a sound story of 20,000 steps, about one that then strays, and about a huge name.
+{
+  printf 'Ada walks to Gate, Dairy\nAda carries Finn to Mill\nAda backs to'
+  for _ in $(seq 6666); do printf ' Dairy, Gate, Mill,'; done
+  printf '\nnudge Finn\nnudge Cora\nCora walks to X\nnudge Finn\nnudge '
+  head -c 1000000 /dev/zero | tr '\0' a
+} > input
+"$PROGRAM" --case 3 < input > replies
+
+grep -q 'This could come next: Finn walks from the Mill' replies
+grep -q 'This could come next: Cora walks from the Inn' replies
+grep -q '^Your story goes astray at step 20002\.' replies
+grep -q 'only Ada, Cora and Finn\.$' replies
