@@ -73,7 +73,7 @@ No accepted story takes anyone over clean snow, or carries them over shallow pri
 **Proved** of every case that's made (src/generator.stet):
 - Every accepted story, however long, leaves the missing walker in the house where the true story does.
 - The snow lists each crossing of two tracks on the field once, with the later track on top, and lists
-  no other. So every accepted story treads those tracks in the order that they were really trodden.
+  no other. So at each crossing, every accepted story treads the same track last as the true story does.
 - Every accepted story has a backward step, and without the crossings there would be several endings.
 
 The first and last rest on a proof that the solver finds exactly the endings that the judge accepts
@@ -85,21 +85,26 @@ The first and last rest on a proof that the solver finds exactly the endings tha
 - `new` puts the open case away whole, with its story, that story's versions and its hints. Nothing touches
   it until `undo`, with no change left to take back, returns to the last one put away (src/game.stet).
 - The fact behind each hint holds in every accepted story.
-- A nudge finds your story complete exactly when it's accepted. A step that it offers leads on to an
-  accepted story, and one that it blames is the first after which there's none.
+- A nudge finds your story complete exactly when it's accepted. A step that it blames is the first after
+  which your story can't be finished.
+- After a step that a nudge offers, your story can still be finished. It isn't proved that the step is needed,
+  or that following nudges ever finishes the story, and `nudge Finn` can fail at both (see REVIEWS.md).
 - `nudge Finn` offers only a step in which Finn is the walker, and plain `nudge`'s if that's his. Of a story
   that's astray or complete, it says what plain `nudge` does. It has no step to offer only when no forward
   step of his could come next. Which backward steps it passes over is only tested.
 - A nudge changes nothing: not your story, not what `undo` takes back, and not the next hint (src/game.stet).
 
-**Proved** of `order` (src/game.stet, src/ordering.stet and src/proofs/):
+**Proved** of `order` (src/game.stet, src/ordering.stet and src/proofs/). It only tries orders that keep each
+walker's own steps in the sequence that you gave. An order works if every step is possible and, wherever two
+of the story's tracks cross, the top one is trodden last.
 - It never adds, drops or alters a step, or swaps two steps of one walker, and one `undo` takes back its change.
 - If any order of a story of up to 40 steps works, it leaves one that does. Otherwise it changes nothing.
 - It says that no order makes every step possible only when none does. It lists crossings only when some
   order is possible, and no possible order keeps them all.
 - If some interleaving of your routes, of up to 40 steps, would be accepted, it leaves one that's accepted.
 
-These proofs stop short of the words that you type and read, and of the drawn map. They don't say that
+These proofs stop short of the words that you type and read, and of the drawn map. That each command runs
+the right proved code, on the steps or the person that you named, is only tested. The proofs don't say that
 making a case ever finishes, or that the game can't stop on one of its own checks.
 
 **Checked each time a case is made:** its true story is accepted, so it can be solved and its clues are true.
