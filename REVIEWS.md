@@ -72,3 +72,52 @@ These are as documented, but could hurt a player.
 - **`order` doesn't say that it kept each walker's own order.** In case 11, after `Finn walks Gate→X, Hall→Gate`,
   it says "No order makes every step possible", though `move 2 before 1` makes both possible.
 - **Nothing is saved.** `quit`, or the end of input, drops every story without asking, even those that `new` put away.
+
+## 2027-01-08, a second review, of 791dc52
+
+The code hasn't changed since the review above, so its bugs stand. This one looked where that one didn't.
+
+### What was tried
+- On 24,500 more cases (easy 10000–29999, medium 10000–12999, hard 10000–11499): each level's counts, the
+  truth of every clue as it's worded, that everyone leaves home and someone is carried, `look` at every place
+  against `tracks`, `submit` and `sketch` of the solution, and the width of all of those replies.
+  The slowest case, hard 11406, took 7 s to make on a busy machine.
+- On cases 0–299 of each level: `map N` for every size, and 9,000 sketches of shuffled, partial and impossible
+  stories, character by character against a separate model. Also `order` after each step of the true story.
+- A search for the slowest `order`, over 175,000 stories of 40 steps in 25 cases with nine crossings (76 ms at worst).
+- Odd options and operands, odd words after commands, a real terminal, input that's closed or is a folder,
+  output that's full, a line of 100 MB, and the 21 given examples.
+
+Nothing panicked, and no clue, drawing or verdict was wrong. There was one small bug.
+
+### Bugs
+**1. `new` with a comma in the number opens a different case.** In any case, type one of these.
+
+| Typed | Opened |
+|-|-|
+| `new 12,345` | case 345 |
+| `new hard 1,000` | hard case 0 |
+| `new 4,294,967,295` | case 295 |
+| `new hard 12 345` | hard case 345 |
+
+Each should open the case that was named, or be refused, as `new 12.5` and `--case 1,000` are. Players pass
+these numbers on, and most random ones have five digits. The game gives no warning: the only sign is the
+number in the title, above the briefing and the map. `undo` does bring back the case before.
+
+### For the owner to decide
+These are as documented, or could fairly be wanted, but could hurt a player.
+- **`order` can seem to rule out a story that's right so far.** In `--case 59`, `Finn walks to Well, Stile, X`
+  tells the first three true steps, and `nudge` says "Nothing is wrong so far". But `order` says "No order of
+  these steps fits the crossings", and that "step 2 must follow step 3". Those steps are in the right order,
+  and what mends the crossing is a backward step that's still to be told. The reply doesn't mention that
+  possibility, so a player may drop a true theory. Some start of the true story got this reply in 69 of 900 cases.
+- **Going back to an earlier case costs the open case's story, for good.** In `--case 11`, type `new 11`,
+  `Edith walks to Well`, `undo` and `undo`. The only way back is to undo the whole of the newer story, and
+  there's no redo. Opening that case again gives an empty story.
+- **A route that names its start without "from" can gain a step.** In hard case 1, Edith is carried from the
+  Forge to the Pond. Telling her route by itself, `Edith walks Pond to Inn` writes down a walk from the Forge
+  to the Pond as well. `Edith walks from Pond to Inn` and `Edith walks Pond→Inn` are one step.
+- **A backward sentence that turns around isn't always refused.** In case 11, with Finn at X,
+  `Finn backs to Gate and back` is refused. But `Finn backs to the Gate and back to X` is written down as two
+  backward steps, of which the second is impossible. It can be read as all backward, though NOTES.md gives
+  "to X and back to the Oak" as its example of a refusal. This could be settled along with bug 3 above.
