@@ -38,10 +38,18 @@ pub spec fn are_all(found: [Ending], mystery: Mystery, opening: [Step]) -> Bool 
   }
 }
 
+// No accepted story that starts with `opening` has fewer steps than this.
+pub spec fn takes_at_least(mystery: Mystery, opening: [Step], size: Int) -> Bool {
+  every story: List<Step> {
+    if opening.is_prefix_of(story) and fits(mystery, story) { size <= story.size }
+  }
+}
+
 // Every ending that an accepted story can have, if it starts with `opening`. The shortest is first.
 pub fn endings(mystery: Mystery, opening: [Step] = []) -> List<Ending> {
   claim are_real(result, mystery, opening) and are_all(result, mystery, opening)
   claim result.all_distinct(ending => ending.place)
+  claim if result.size > 0 { takes_at_least(mystery, opening, result[0].story.size) }
 
   search(mystery, opening, none) else panic("a search with no limit doesn't give up")
 }
@@ -60,6 +68,9 @@ fn search(mystery: Mystery, opening: [Step], max_states: Int?) -> List<Ending>? 
   }
 
   claim if result is some(found) { found.all_distinct(ending => ending.place) }
+  claim if result is some(found) and found.size > 0 {
+    takes_at_least(mystery, opening, found[0].story.size)
+  }
 
   rules = Rules.of(mystery)
   proof moves_are_orderly(rules, mystery)
@@ -88,7 +99,16 @@ fn Rules.explore(self, start: State, opening: [Step], max_states: Int?) -> List<
     invariant are_linked(visits, opening)
     invariant if is_sound { @are_true(visits) and @are_reached(found, opening) }
     invariant @accounts_for(seen, visits)
-    invariant every done in 0..at { @is_dealt_with(visits[done].state, seen, found) }
+    invariant are_breadth_first(visits, at)
+    invariant every done in 0..at { @is_branched(visits[done], visits) }
+    invariant every done in 0..at {
+      @is_recorded(visits[done].state, visits[done].story.size, found)
+    }
+
+    invariant if found.size > 0 and at < visits.size {
+      found[0].story.size <= visits[at].story.size
+    }
+
     invariant found.all_distinct(ending => ending.place)
 
     if max_states is some(limit) and visits.size > limit { return none }
@@ -102,7 +122,7 @@ fn Rules.explore(self, start: State, opening: [Step], max_states: Int?) -> List<
     at += 1
   }
 
-  proof if is_sound { nothing_is_missed(self, opening, visits, seen, found) }
+  proof if is_sound { nothing_is_missed(self, opening, visits, found) }
   found
 }
 
@@ -115,18 +135,18 @@ fn Rules.branch(
   opening: ProofOnly<List<Step>>,
 ) {
   proved require at < visits.size, are_linked(visits, opening), @accounts_for(seen, visits)
-  claim (old visits).is_prefix_of(visits) and every state in old seen { seen.has(state) }
+  proved require are_breadth_first(visits, at)
+  claim (old visits).is_prefix_of(visits) and are_breadth_first(visits, at)
   claim are_linked(visits, opening) and @accounts_for(seen, visits)
   claim if @is_orderly() and @are_true(old visits) { @are_true(visits) }
-  claim every move in @moves {
-    if visits[at].state.allows(move) { seen.has(visits[at].state.after(move)) }
-  }
+  claim @is_branched(visits[at], visits)
 
   Visit { state, story, .. } = visits[at]
   for tried, move in @moves {
     invariant (old visits).is_prefix_of(visits) and every known in old seen { seen.has(known) }
     invariant are_linked(visits, opening) and @accounts_for(seen, visits)
     invariant if @is_orderly() and @are_true(old visits) { @are_true(visits) }
+    invariant are_breadth_first(visits, at)
     invariant every done in @moves[..tried] {
       if state.allows(done) { seen.has(state.after(done)) }
     }

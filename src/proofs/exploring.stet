@@ -1,4 +1,5 @@
-// Why the search finds every place where its moves can finish the night, and no other.
+// Why the search finds every place where its moves can finish the night, and no other, and why
+// the first story that it finds is a shortest one.
 part of solver
 
 // The state that a story leads to, unless one of its steps isn't a move that's allowed there.
@@ -21,8 +22,8 @@ spec fn Rules.are_reached(self, found: [Ending], opening: [Step]) -> Bool {
 
 spec fn Rules.misses_none(self, found: [Ending], opening: [Step]) -> Bool {
   every story: List<Step> {
-    if opening.is_prefix_of(story) and @reached(story) is some(state) and @is_goal(state) {
-      any ending in found { ending.place == state.places[@missing] }
+    if opening.is_prefix_of(story) and @reached(story) is some(state) {
+      @is_recorded(state, story.size, found)
     }
   }
 }
@@ -59,13 +60,36 @@ spec fn Rules.accounts_for(self, seen: Set<State>, visits: [Visit]) -> Bool {
   }
 }
 
-spec fn Rules.is_dealt_with(self, state: State, seen: Set<State>, found: [Ending]) -> Bool {
-  (every move in @moves {
-    if state.allows(move) { seen.has(state.after(move)) }
-  })
-    and if @is_goal(state) {
-      any ending in found { ending.place == state.places[@missing] }
+// Shorter stories come first, and none is more than a step longer than the one at this position.
+spec fn are_breadth_first(visits: [Visit], at: Int) -> Bool {
+  every i, visit in visits {
+    every j in i..visits.size {
+      visit.story.size <= visits[j].story.size
+        and if at <= i { visits[j].story.size <= visit.story.size + 1 }
     }
+  }
+}
+
+// Unless the state has no hope, a story of at most this size has led to it.
+spec fn Rules.is_met_within(self, state: State, size: Int, visits: [Visit]) -> Bool {
+  @is_hopeless(state) or any visit in visits { visit.state == state and visit.story.size <= size }
+}
+
+spec fn Rules.is_branched(self, visit: Visit, visits: [Visit]) -> Bool {
+  every move in @moves {
+    if visit.state.allows(move) {
+      @is_met_within(visit.state.after(move), visit.story.size + 1, visits)
+    }
+  }
+}
+
+// If a story of this size finishes here, its ending has been found, and the first is no longer.
+spec fn Rules.is_recorded(self, state: State, size: Int, found: [Ending]) -> Bool {
+  if @is_goal(state) {
+    (any ending in found { ending.place == state.places[@missing] })
+      and found.size > 0
+      and found[0].story.size <= size
+  }
 }
 
 proof fn reaches_each_start(rules: Rules, story: [Step], size: Int) {
@@ -75,22 +99,15 @@ proof fn reaches_each_start(rules: Rules, story: [Step], size: Int) {
   if size < story.size { reaches_each_start(rules, story[..story.size - 1], size) }
 }
 
-proof fn stays_accounted_for(
-  rules: Rules,
-  opening: [Step],
-  story: [Step],
-  visits: [Visit],
-  seen: Set<State>,
-  found: [Ending],
-) {
-  require rules.is_orderly(), opening.is_prefix_of(story), rules.accounts_for(seen, visits)
-  require visits.size > 0, rules.reached(opening) == visits[0].state
-  require every visit in visits { rules.is_dealt_with(visit.state, seen, found) }
-  claim if rules.reached(story) is some(state) { rules.is_accounted_for(state, visits) }
+proof fn stays_accounted_for(rules: Rules, opening: [Step], story: [Step], visits: [Visit]) {
+  require rules.is_orderly(), opening.is_prefix_of(story)
+  require visits.size > 0, rules.reached(opening) == visits[0].state, visits[0].story == opening
+  require every visit in visits { rules.is_branched(visit, visits) }
+  claim if rules.reached(story) is some(state) { rules.is_met_within(state, story.size, visits) }
 
   if story.size > opening.size {
     earlier = story[..story.size - 1]
-    stays_accounted_for(rules, opening, earlier, visits, seen, found)
+    stays_accounted_for(rules, opening, earlier, visits)
     if rules.reached(earlier) is some(state)
         and rules.moves.first_where(move => move.step == story[story.size - 1]) is some(move)
         and state.allows(move)
@@ -100,25 +117,18 @@ proof fn stays_accounted_for(
   }
 }
 
-proof fn nothing_is_missed(
-  rules: Rules,
-  opening: [Step],
-  visits: [Visit],
-  seen: Set<State>,
-  found: [Ending],
-) {
-  require rules.is_orderly(), rules.accounts_for(seen, visits)
-  require visits.size > 0, rules.reached(opening) == visits[0].state
-  require every visit in visits { rules.is_dealt_with(visit.state, seen, found) }
+proof fn nothing_is_missed(rules: Rules, opening: [Step], visits: [Visit], found: [Ending]) {
+  require rules.is_orderly()
+  require visits.size > 0, rules.reached(opening) == visits[0].state, visits[0].story == opening
+  require every visit in visits { rules.is_branched(visit, visits) }
+  require every visit in visits { rules.is_recorded(visit.state, visit.story.size, found) }
   claim rules.misses_none(found, opening)
 
   prove every story: List<Step> {
-    if opening.is_prefix_of(story)
-        and rules.reached(story) is some(state)
-        and rules.is_goal(state) {
-      any ending in found { ending.place == state.places[rules.missing] }
+    if opening.is_prefix_of(story) and rules.reached(story) is some(state) {
+      rules.is_recorded(state, story.size, found)
     }
   } by {
-    stays_accounted_for(rules, opening, story, visits, seen, found)
+    stays_accounted_for(rules, opening, story, visits)
   }
 }

@@ -122,6 +122,7 @@ proof fn finishes_are_endings(rules: Rules, mystery: Mystery, opening: [Step], f
     rules.are_reached(found, opening),
     rules.misses_none(found, opening)
   claim are_real(found, mystery, opening) and are_all(found, mystery, opening)
+  claim if found.size > 0 { takes_at_least(mystery, opening, found[0].story.size) }
 
   prove every ending in found {
     fits(mystery, ending.story) and ends_at(ending.story, mystery.missing, ending.place)
@@ -131,7 +132,8 @@ proof fn finishes_are_endings(rules: Rules, mystery: Mystery, opening: [Step], f
 
   prove every story: List<Step> {
     if opening.is_prefix_of(story) and fits(mystery, story) {
-      any ending in found { ends_at(story, mystery.missing, ending.place) }
+      (any ending in found { ends_at(story, mystery.missing, ending.place) })
+        and found[0].story.size <= story.size
     }
   } by {
     finishes_what_fits(rules, mystery, story)
