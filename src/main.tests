@@ -481,3 +481,15 @@ test "a lap backward is offered where the crossings call for one" {
   expect reply_after("Ada walks to Gate, Dairy\nAda carries Finn to Mill", "nudge Ada", 3)
     == "{could_come} Ada steps back from the Mill to\nthe Dairy."
 }
+
+test "Edith and Finn aren't nudged to carry each other round and round" {
+  set_time_limit(120s)
+  var game = Game.new(generate(CaseId { level: :hard, number: 115 }))
+  story = "Edith walks to Mill\nEdith carries Finn to Hall\nFinn carries Edith to Cairn"
+  for line in story.lines() { _ = game.respond(line) }
+  expect game.respond("nudge Edith") == "{no_step} Edith."
+  expect game.respond("nudge Finn") == "{could_come} Finn walks from the Cairn to\nthe Mill."
+  _ = game.respond("Finn walks to Mill")
+  expect game.respond("nudge Finn") == "{no_step} Finn."
+  expect game.respond("nudge Cora") == "{could_come} Cora walks from the Hall to the\nWell."
+}
