@@ -493,3 +493,35 @@ test "Edith and Finn aren't nudged to carry each other round and round" {
   expect game.respond("nudge Finn") == "{no_step} Finn."
   expect game.respond("nudge Cora") == "{could_come} Cora walks from the Hall to the\nWell."
 }
+
+test "a walker whose route is complete has no step to offer" {
+  story = """
+    Edith walks to Cairn
+    Ada walks to Stile, X
+    Edith walks to Lodge
+    Edith carries Finn to Stile
+    Edith walks to Forge
+    """
+  expect reply_after(story, "nudge Edith", 34) == "{no_step} Edith."
+  expect reply_after(story, "nudge Ada", 34) == "{could_come} Ada steps back from X to the\nStile."
+}
+
+test "someone who is only carried from here on has no step, until the player takes a longer way" {
+  story = """
+    Cora walks to Well
+    Bram walks to Pond
+    Cora walks to Pond
+    Bram walks to Mill
+    Bram carries Finn to Barn
+    Finn walks to Well
+    Cora walks to X
+    """
+  expect reply_after(story, "nudge Cora", 82) == "{no_step} Cora."
+  expect reply_after(story, "nudge Bram", 82) == "{no_step} Bram."
+  expect reply_after(story, "nudge Finn", 82) == "{could_come} Finn walks from the Well to X."
+
+  longer = "{story}\nCora backs to Pond"
+  expect reply_after(longer, "nudge Cora", 82)
+    == "{could_come} Cora steps back from the Pond\nto the Well."
+  expect reply_after(longer, "nudge Bram", 82) == "{no_step} Bram."
+}
