@@ -2,7 +2,7 @@
 import ./judge { accepts, fits }
 import ./mystery { Clue, Mystery }
 import ./sentences { tell }
-import ./solver { endings, steps_to_try }
+import ./solver { endings, steps_to_try, takes_at_least }
 import ./story { Line, Step, ends_at, lines_walked, whereabouts }
 import ./village { Person, Place }
 
@@ -83,9 +83,23 @@ spec fn can_be_finished(mystery: Mystery, opening: [Step]) -> Bool {
   any story: List<Step> { opening.is_prefix_of(story) and fits(mystery, story) }
 }
 
+// Whether it takes exactly this many more steps, counting everyone's, to reach an accepted story.
+spec fn has_steps_left(mystery: Mystery, opening: [Step], left: Int) -> Bool {
+  takes_at_least(mystery, opening, opening.size + left) and any story: List<Step> {
+    opening.is_prefix_of(story) and fits(mystery, story) and story.size == opening.size + left
+  }
+}
+
+spec fn brings_nearer(mystery: Mystery, story: [Step], step: Step) -> Bool {
+  any left: Int {
+    has_steps_left(mystery, story, left) and has_steps_left(mystery, story + [step], left - 1)
+  }
+}
+
 fn completion(mystery: Mystery, opening: [Step]) -> List<Step>? {
   claim (result is not none) == can_be_finished(mystery, opening)
   claim if result is some(story) { opening.is_prefix_of(story) and fits(mystery, story) }
+  claim if result is some(story) { has_steps_left(mystery, opening, story.size - opening.size) }
 
   endings(mystery, opening).first()?.story
 }
@@ -95,7 +109,7 @@ type Advice = submit | go_on(Step) | astray(at: Int) | no_step_for(Person)
 // A step that could come next, or else the first one from which the story can't be saved.
 fn advice(mystery: Mystery, story: [Step]) -> Advice {
   claim (result == :submit) == fits(mystery, story)
-  claim if result is :go_on(step) { can_be_finished(mystery, story + [step]) }
+  claim if result is :go_on(step) { brings_nearer(mystery, story, step) }
   claim if result is :astray(at) and can_be_finished(mystery, []) {
     0 <= at < story.size
       and can_be_finished(mystery, story[..at])
@@ -113,7 +127,7 @@ fn advice(mystery: Mystery, story: [Step]) -> Advice {
 // The same, except that only this walker's steps are offered.
 fn advice_about(mystery: Mystery, story: [Step], walker: Person) -> Advice {
   claim if result is :go_on(step) {
-    step.walker == walker and can_be_finished(mystery, story + [step])
+    step.walker == walker and brings_nearer(mystery, story, step)
   }
 
   claim if result is :no_step_for(person) {

@@ -1,3 +1,4 @@
+import random
 import ./generator { Case, CaseId, Level, generate }
 import ./samples { ada, backs, bram, elopement, elopement_case, line, walks }
 import ./sentences { read }
@@ -114,38 +115,40 @@ fn ways_on(mystery: Mystery, story: [Step], walker: Person) -> Map<Step, Int> {
   ways
 }
 
-// Tries every way of stepping back that repeats none of the steps from position `start` on.
-fn can_back_to(story: [Step], walker: Person, goal: Place, start: Size) -> Bool {
-  here = whereabouts(story, walker)
-  here == goal or Place.all.any(to => {
-    step = backs(walker, here, to)
-    misstep(story, step) is none
-      and not story[start..].has(step)
-      and can_back_to(story + [step], walker, goal, start)
-  })
+// Asks about everyone, and returns every step that could come next, on a shortest way or not.
+fn expect_shortest_ways(mystery: Mystery, story: [Step]) -> List<Step> {
+  plain = advice(mystery, story)
+  fewest = completion(mystery, story)?.size
+  var sound = List<Step>()
+  for walker in mystery.people {
+    ways = ways_on(mystery, story, walker)
+    sound.append(ways.keys())
+    given = advice_about(mystery, story, walker)
+    if plain is :go_on(step) and step.walker == walker { expect given == plain }
+    if accepts(mystery, story) {
+      expect given == :submit
+    } else if ways.any((_, size) => size == fewest) {
+      expect given is :go_on(step) and ways.get(step) == fewest
+    } else {
+      expect given == :no_step_for(walker)
+    }
+  }
+
+  sound
 }
 
-test "a nudge about one person takes their shortest way on, and the plain nudge's if it can" {
+test "a nudge about one person starts a shortest way, and the plain nudge's if it can" {
   set_time_limit(120s)
   Case { mystery, truth, .. } = generate(CaseId { level: each(Level.all), number: each(2, 3) })
-  for told in 0..truth.size {
-    story = truth[..told]
-    :go_on(plain) = advice(mystery, story) else continue
-    fewest = completion(mystery, story)?.size
-    for walker in mystery.people {
-      var ways = ways_on(mystery, story, walker)
-      ways.retain(
-        (step, size) => size == fewest
-          or not (step.gait == :backward
-            and can_back_to(story + [step], walker, step.from, story.size))
-      )
-      given = advice_about(mystery, story, walker)
-      if plain.walker == walker { expect given == :go_on(plain) }
-      if ways.is_empty() {
-        expect given == :no_step_for(walker)
-      } else {
-        expect given is :go_on(step) and ways.get(step) == ways.values().min()
-      }
-    }
+  for told in 0..truth.size { _ = expect_shortest_ways(mystery, truth[..told]) }
+}
+
+test "nudges go on by a shortest way from wherever a player has wandered" {
+  set_time_limit(120s)
+  number = each(0..20)
+  mystery = generate(CaseId { level: :easy, number: u32(number) }).mystery
+  var rng = random.new(number), story = List<Step>()
+  for _ in 0..16 {
+    story.push(rng.choice(expect_shortest_ways(mystery, story)) else break)
   }
 }

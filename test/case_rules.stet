@@ -61,7 +61,7 @@ fn broken_rules(case: Case) -> List<Str> {
     ("the crossings are needed", endings(uncrossed).any(ending => ending.place != hiding_place)),
     ("its pages fit in 80 columns", has_tidy_pages(case)),
     ("order solves it from its true routes", is_solved_route_by_route(case)),
-    ("nudges about one person at a time solve it", is_solved_by_nudges(case)),
+    ("nudges about one person at a time solve it in the fewest steps", is_solved_by_nudges(case)),
   ]
   rules.filter(rule => not rule.1).map(rule => rule.0)
 }
@@ -102,7 +102,7 @@ fn is_solved_route_by_route(case: Case) -> Bool {
 // Stays with each person until there's no step for them. Gives up on nudges that go in circles.
 fn is_solved_by_nudges(case: Case) -> Bool {
   people = case.mystery.people
-  var game = Game.new(case), turn = 0
+  var game = Game.new(case), turn = 0, told = 0
   for _ in 0..200 {
     person = people[turn % people.size]
     page = game.respond("nudge {person}") else panic("only a blank line has no reply")
@@ -110,6 +110,7 @@ fn is_solved_by_nudges(case: Case) -> Bool {
     if reply.cut_text("This could come next: ").1 is some(sentence) {
       if not sentence.starts_with("{person} ") { return false }
       _ = game.respond(sentence)
+      told += 1
     } else if reply.ends_with("no step to offer for {person}.") {
       turn += 1
     } else {
@@ -117,6 +118,7 @@ fn is_solved_by_nudges(case: Case) -> Bool {
     }
   }
 
+  if told != endings(case.mystery)[0].story.size { return false }
   game.respond("submit") is some(reply) and reply.starts_with("SOLVED.")
 }
 
