@@ -5,8 +5,6 @@
 - **What counts as evidence?** Taken as true facts beside the tracks, such as a dropped scarf or someone seen at a window.
 - **May someone walk backward over fresh snow?** Taken as no: the spec only has them step back in their own prints.
 - **May someone step backward while carrying?** Taken as yes, and it deepens the prints.
-- **What does `nudge Finn` say when his next step has to wait for someone else's?** Taken as "no step to offer". Saying that it "could come next" would break rule 8, since typing it in would send the story astray.
-- **Must `nudge Finn` offer a step whenever one of his could come next?** Taken as yes, except for a needless step backward along a ring of his own prints. Those would send him round forever, against rule 8.
 
 ## Rules that must always hold
 1. An accepted story accounts for every print, and invents none.
@@ -25,6 +23,7 @@
 14. If some interleaving of my routes, of up to 40 steps, would be accepted, then `order` leaves one that's accepted.
 15. `nudge Finn` never offers another walker's step.
 16. Asking for a nudge changes nothing: not my story, not what `undo` takes back, and not the next hint.
+17. Each step that a nudge offers leaves me exactly one step nearer to an accepted story, whomever I ask about.
 
 ## Other rules that a player would notice
 The game's `rules` and `help` pages (src/guide.stet) give the rules of the snow and the commands.
@@ -34,7 +33,7 @@ The game's `rules` and `help` pages (src/guide.stet) give the rules of the snow 
 - The first clue is always that the missing walker isn't at home. There's at least one more, and each of those is needed to settle the ending.
 - In every case everyone leaves home, someone is carried, someone has to step backward, and the ending can't be settled without the crossings.
 - No hint says where the missing walker is.
-- `nudge Finn` offers a step of Finn's that can come right after the story so far, and lead on to an accepted story. A carry is the carrier's step. It's plain `nudge`'s step if that's his, and otherwise one that leaves the fewest steps to tell, always the same for the same story. A step backward along a ring of his own prints counts only if it starts a shortest way to finish. If there's none, it says that it has no step to offer for him. Of a story that's astray or complete, it says what plain `nudge` does.
+- `nudge Finn` offers a step of Finn's just when one starts a shortest way to finish the story as it stands, counting everyone's steps. A carry is the carrier's step. It's plain `nudge`'s step if that's his, and always the same for the same story. If there's none, it says that it has no step to offer for him, in the same words whether he's done or has to wait. Of a story that's astray or complete, it says what plain `nudge` does.
 - One word after `nudge` is read as a name, which may be the missing walker's, and is refused as in a sentence if it names nobody in this case. With more words, the line isn't a command.
 - Any step can be written down, even an impossible one, so that routes can be told first and ordered later.
 - Any start of a name will do for it, except "in" and "for".

@@ -57,8 +57,13 @@ another case, and `undo` brings back the one before it.
 You can also work one person at a time. Tell each route by itself, and `order` interleaves them, or
 says why no order works. It takes up to 40 steps. `erase Finn` removes one walker's steps, and
 `before 3 Finn walks to X` or `after 3 …` puts steps into the middle of the story. `nudge Finn` offers
-a step of Finn's own, and never anyone else's. It has none to offer if he's done, is carried next, or
-has to wait for a step of someone else's that you haven't told yet.
+a step of Finn's own, and never anyone else's.
+
+A nudge only offers a step that starts a shortest way to finish your story as it stands, counting
+everyone's steps. So there's no step to offer for Finn when no shortest way starts with one of his: he
+may be done, be carried next, or have to wait for a step of someone else's that you haven't told yet.
+That's so even where a longer accepted story goes on with a step of his. If you take a longer way
+yourself, nothing is wrong, and nudges go on from there.
 
 ## How sure it is
 
@@ -87,11 +92,11 @@ The first and last rest on a proof that the solver finds exactly the endings tha
 - The fact behind each hint holds in every accepted story.
 - A nudge finds your story complete exactly when it's accepted. A step that it blames is the first after
   which your story can't be finished.
-- After a step that a nudge offers, your story can still be finished. It isn't proved that the step is needed,
-  or that following nudges ever finishes the story, and `nudge Finn` can fail at both (see REVIEWS.md).
+- Each step that a nudge offers leaves you exactly one step nearer to an accepted story, whomever you ask
+  about. So nudges can't go round forever.
 - `nudge Finn` offers only a step in which Finn is the walker, and plain `nudge`'s if that's his. Of a story
-  that's astray or complete, it says what plain `nudge` does. It has no step to offer only when no forward
-  step of his could come next. Which backward steps it passes over is only tested.
+  that's astray or complete, it says what plain `nudge` does. It has no step to offer only when no step of
+  his would bring you one nearer.
 - A nudge changes nothing: not your story, not what `undo` takes back, and not the next hint (src/game.stet).
 
 **Proved** of `order` (src/game.stet, src/ordering.stet and src/proofs/). It only tries orders that keep each
@@ -128,5 +133,4 @@ It's proved that no case gets past either check.
 - A sentence after `before` or `after` is read as if the story stopped there.
 - Reading what you type, including which steps a number names, and the wording of clues, hints and replies.
 - Which facts are offered as hints, and that following the nudges solves a case.
-- `nudge Finn` takes his shortest way on, and passes over only a needless step backward along a ring of
-  his own prints. Following one person's nudges at a time solves each of the 156 cases.
+- Typing in one person's nudges at a time solves each of the 156 cases in the fewest steps.

@@ -3,7 +3,7 @@ import ./judge { accepts, fits }
 import ./mystery { Clue, Mystery }
 import ./sentences { tell }
 import ./solver { endings, steps_to_try, takes_at_least }
-import ./story { Line, Step, ends_at, lines_walked, whereabouts }
+import ./story { Line, Step, ends_at, whereabouts }
 import ./village { Person, Place }
 
 type Fact = stepped_back(Line) | carried(Person) | ended(Person, Place)
@@ -134,7 +134,7 @@ fn advice_about(mystery: Mystery, story: [Step], walker: Person) -> Advice {
     person == walker
       and can_be_finished(mystery, story)
       and not fits(mystery, story)
-      and can_only_circle(mystery, story, walker)
+      and has_no_useful_step(mystery, story, walker)
   }
 
   claim if advice(mystery, story) is :go_on(step) and step.walker != walker {
@@ -151,48 +151,24 @@ fn advice_about(mystery: Mystery, story: [Step], walker: Person) -> Advice {
   plain
 }
 
-// No step of this walker's could come next, unless it's backward along a ring.
-spec fn can_only_circle(mystery: Mystery, story: [Step], walker: Person) -> Bool {
+spec fn has_no_useful_step(mystery: Mystery, story: [Step], walker: Person) -> Bool {
   every step: Step {
-    if step.walker == walker and can_be_finished(mystery, story + [step]) {
-      backs_along_ring(story, step)
-    }
+    if step.walker == walker { not brings_nearer(mystery, story, step) }
   }
 }
 
-// The walker's first step in a completion may have to wait for someone else's, so each step is
-// tried as the very next.
+// A step of this walker's that starts a shortest way to finish. Their first step in a completion
+// may have to wait for someone else's, so each step is tried as the very next.
 fn next_step_of(mystery: Mystery, story: [Step], walker: Person) -> Step? {
   claim if result is some(step) {
-    step.walker == walker and can_be_finished(mystery, story + [step])
+    step.walker == walker and brings_nearer(mystery, story, step)
   }
 
-  claim if result is none { can_only_circle(mystery, story, walker) }
+  claim if result is none { has_no_useful_step(mystery, story, walker) }
 
-  wholes = steps_to_try(mystery, walker).filter_map(step => completion(mystery, story + [step]))
-
-  // Someone could back around a ring forever, so that's only offered where it's no detour.
-  direct = try completion(mystery, story)
-  useful = wholes.filter(
-    whole => whole.size == direct.size or not backs_along_ring(story, whole[story.size])
-  )
-  shortest = try useful.min_by(whole => whole.size)
-  shortest[story.size]
-}
-
-// Whether this is a backward step, and more of them could bring its walker to where it started.
-fn backs_along_ring(story: [Step], step: Step) -> Bool {
-  claim if result { step.gait == :backward }
-
-  prints = lines_walked(story.filter(earlier => earlier.walker == step.walker))
-  var reached = Set.of([step.to])
-  for _ in prints {
-    for line in prints {
-      if reached.has(line.toe) { reached.add(line.heel) }
-    }
-  }
-
-  step.gait == :backward and reached.has(step.from)
+  shortest = try completion(mystery, story)
+  steps_to_try(mystery, walker)
+    .first_where(step => completion(mystery, story + [step])?.size == shortest.size)
 }
 
 pub fn nudge(mystery: Mystery, story: [Step], about: Person? = none) -> Text {
