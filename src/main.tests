@@ -525,3 +525,29 @@ test "someone who is only carried from here on has no step, until the player tak
     == "{could_come} Cora steps back from the Pond\nto the Well."
   expect reply_after(longer, "nudge Bram", 82) == "{no_step} Bram."
 }
+
+test "a turn is refused however it's spelled, and other sentences stay backward" with scenarios {
+  refusal = """
+    A sentence goes all forward or all backward. Tell the way back on a line of
+    its own, as in "Ada backs to Oak".
+    """
+  way_home =
+    "  3. Finn steps back from X to the Gate.\n  4. Finn steps back from the Gate to the Hall."
+  scenarios.run(main, autostart: false, () => {
+    expect_replies("--case 11", "Finn walks to Gate", [
+      ("Finn walks to X and then backward", refusal),
+      ("Finn walks to X, then backwards", refusal),
+      ("Finn walks Gate→X and then backward", refusal),
+      ("Finn walks to X, then back, to the Gate backward", refusal),
+      ("Finn carries Edith to X and, backward", refusal),
+      ("after 1 Finn walks to X and backward", refusal),
+      ("before 1 Finn walks to X and backward", refusal),
+      ("Finn walks to the Hall, backward", "  2. Finn steps back from the Gate to the Hall."),
+      ("undo", reply_after("Finn walks to Gate")),
+      ("Finn walks to X", "  2. Finn walks from the Gate to X."),
+      ("Finn backs to the Gate and back to the Hall", way_home),
+      ("undo", reply_after("Finn walks to Gate, X")),
+      ("Finn walks to the Gate backward, and then to the Hall backward", way_home),
+    ])
+  })
+}
