@@ -29,6 +29,9 @@ test "an adverb may follow each step, with or without a comma" {
     == [backs(bram, :forge, :well), backs(bram, :well, :oak)]
 }
 
+const turn_refusal = "A sentence goes all forward or all backward. Tell the way back on a line of "
+  + "its own, as in \"Ada backs to Oak\"."
+
 test "a sentence that turns around partway is refused" {
   line = each(
     "Ada walks to the Oak, then to X, then back to the Oak",
@@ -36,10 +39,47 @@ test "a sentence that turns around partway is refused" {
     "ada walks to oak and back",
     "ada backs to oak and back",
   )
-  expect steps_in(line) fails Mistake {
-    message: "A sentence goes all forward or all backward. Tell the way back on a line of its own, "
-      + "as in \"Ada backs to Oak\".",
+  expect steps_in(line) fails Mistake { message: turn_refusal }
+}
+
+// The words after `start`, with and without a comma before each.
+fn with_any_commas(start: Str, words: Str) -> List<Text> {
+  var lines: List<Text> = [start]
+  for word in words.words() {
+    lines = lines.map(line => "{line} {word}") + lines.map(line => "{line}, {word}")
   }
+
+  lines
+}
+
+test "once a step is told, going backward straight after and or then is a turn" {
+  (way_out, way_on) = each(
+    ("to Oak", "Well"),
+    ("from Inn to Oak, Gate", "Well"),
+    ("Forge→Oak", "Oak→Well"),
+    ("Forge→Oak and Oak→Gate", "Gate→Well"),
+    ("from Forge→Oak, from Oak→Gate", "Gate→Well"),
+  )
+  start = "Bram {each("walks", "carries Ada")} {way_out}"
+  turn = "{each("and", "then", "and then")} {each("back", "backward", "backwards")}"
+  for before in ["", "backward"] {
+    for after in ["", "backward", way_on, "{way_on} backward"] {
+      for line in with_any_commas(start, "{before} {turn} {after}") {
+        expect steps_in(line) fails Mistake { message: turn_refusal }
+      }
+    }
+  }
+}
+
+test "it's no turn if no step is told before the first word for going backward" {
+  start = each(
+    "Bram backs to Oak",
+    "Bram steps back to Oak",
+    "Bram walks and then backward to Oak",
+    "Bram walks from the Forge and back to Oak",
+  )
+  expect steps_in("{start} {each("and", "then")} {each("back", "backward", "backwards")} to Well")
+    == [backs(bram, :forge, :oak), backs(bram, :oak, :well)]
 }
 
 test "no step is written down the other way from how it was told" {
