@@ -24,6 +24,7 @@
 15. `nudge Finn` never offers another walker's step.
 16. Asking for a nudge changes nothing: not my story, not what `undo` takes back, and not the next hint.
 17. Each step that a nudge offers leaves me exactly one step nearer to an accepted story, whomever I ask about.
+18. A sentence adds no step if it tells a step before any word for going backward, and has "back", "backward" or "backwards" straight after "and" or "then", whatever the commas.
 
 ## Other rules that a player would notice
 The game's `rules` and `help` pages (src/guide.stet) give the rules of the snow and the commands.
@@ -37,7 +38,7 @@ The game's `rules` and `help` pages (src/guide.stet) give the rules of the snow 
 - One word after `nudge` is read as a name, which may be the missing walker's, and is refused as in a sentence if it names nobody in this case. With more words, the line isn't a command.
 - Any step can be written down, even an impossible one, so that routes can be told first and ordered later.
 - Any start of a name will do for it, except "in" and "for".
-- A sentence goes all forward or all backward. One that turns around, as in "to X and back to the Oak", is refused.
+- A sentence goes all forward or all backward. One that turns around, by rule 18 or as in "to X, back to the Oak", is refused. If it also has a word that names nobody or no place, the reply is about that word.
 - Where all of a sentence's places come in pairs joined by an arrow, each pair is one step, in the order typed, wherever the walker is. Forward, it goes from the first place to the second. Backward, it goes from toe to heel of the snow's stretch between them, or from the first to the second if there's none. Such a sentence is refused if a pair names one place twice.
 - Any other sentence with an arrow, such as one with "Hall→Gate→X", "Hall, Gate→X" or "→Gate→X", is a route if it goes forward, and is refused if it goes backward. A refused sentence adds no step.
 - A sketch names the tracks that it can't draw: those off the map, and a second one along a stretch. Only `submit` and `nudge` say whether each step is possible.

@@ -54,6 +54,12 @@ often as you like. If you're stuck, there are `hint`, `nudge` and `solution`. Th
 A sentence can also name stretches as the game prints them, as in `Finn backs Gate→X`. `new` opens
 another case, and `undo` brings back the one before it.
 
+A sentence goes all forward or all backward, and one that turns around is refused. If it tells a step
+before any word for going backward, then "back", "backward" or "backwards" straight after "and" or "then"
+is a turn, whatever the commas, as in `Finn walks to X and then backward`. A turn that's worded another way
+may not be noticed: `Finn walks to the Hall, backward` and `Finn backs to the Gate and back to the Hall`
+are both read as all backward.
+
 You can also work one person at a time. Tell each route by itself, and `order` interleaves them, or
 says why no order works. It takes up to 40 steps. `erase Finn` removes one walker's steps, and
 `before 3 Finn walks to X` or `after 3 …` puts steps into the middle of the story. `nudge Finn` offers
@@ -126,6 +132,7 @@ It's proved that no case gets past either check.
 - A level and a number always give the same case. Three are pinned in full in src/golden/, and 87 by
   checksums in test/same_cases.sh.
 - A sentence that names only stretches writes down one step for each, and no other.
+- A sentence that turns around with "and" or "then", as described above, adds no step.
 - Which working order `order` picks, that it leaves a working story alone, where it says that a story gets
   stuck, and that the crossings it lists are the fewest and earliest. These are compared with trying every
   order of 3,000 short stories.

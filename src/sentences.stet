@@ -66,13 +66,8 @@ pub fn read(typed: Typed, mystery: Mystery, places: [Place], story: [Step]) -> L
   require typed.words.size >= 2
 
   sentence = Sentence.new(typed, mystery.people)
-  steps = if sentence.names_only_stretches {
-    sentence.along_stretches(places, mystery.snow)
-  } else {
-    sentence.along_route(places, story)
-  }
-
-  if turns_around(typed, steps.size, mystery.people, places, story) {
+  steps = sentence.steps(places, mystery.snow, story)
+  if turns_around(typed, steps.size, mystery, places, story) {
     fail Mistake {
       message: "A sentence goes all forward or all backward. Tell the way back on a line of its "
         + "own, as in \"Ada backs to Oak\".",
@@ -96,7 +91,7 @@ pub fn read(typed: Typed, mystery: Mystery, places: [Place], story: [Step]) -> L
 fn turns_around(
   typed: Typed,
   step_count: Size,
-  people: [Person],
+  mystery: Mystery,
   places: [Place],
   story: [Step],
 ) -> Bool {
@@ -105,6 +100,11 @@ fn turns_around(
   words = typed.words
   turn = 2 + (words[2..].find_where(means_backward) else return false)
 
+  // As in "Ada walks to X and then backward", whatever the commas.
+  if joins_on_backward(words) and tells_forward_step(typed.first(turn), mystery, places, story) {
+    return true
+  }
+
   // As in "Ada walks to the Oak backward", but not "to X and back to the Oak backward".
   ends_in_adverb = words.last() == "backward" or words.last() == "backwards"
   opens_a_part = typed.pauses_before(turn) and not typed.pauses_before(turn + 1)
@@ -112,13 +112,30 @@ fn turns_around(
     return false
   }
 
-  // In "Ada walks to X and back", the words before "back" already tell a forward step.
-  opening = Typed { words: words[..turn] }
-  outward = Sentence.new(opening, people).along_route(places, story) catch Mistake(_) {
-    List<Step>()
+  // In "Ada walks to X, back to the Oak", the words before "back" already tell a forward route.
+  tells_forward_step(Typed { words: words[..turn] }, mystery, places, story)
+    or words.last() == "back"
+}
+
+// Whether any word for going backward comes straight after "and" or "then".
+fn joins_on_backward(words: [Text]) -> Bool {
+  for at in 1..words.size {
+    if words[at - 1] is "and" | "then" and means_backward(words[at]) { return true }
   }
 
-  outward.any(step => step.gait == :forward) or words.last() == "back"
+  false
+}
+
+// Reads the opening of a sentence as if it stood alone.
+fn tells_forward_step(opening: Typed, mystery: Mystery, places: [Place], story: [Step]) -> Bool {
+  require opening.words.size >= 2
+
+  steps = Sentence.new(opening, mystery.people)
+      .steps(places, mystery.snow, story) catch Mistake(_) {
+    return false
+  }
+
+  steps.any(step => step.gait == :forward)
 }
 
 // `way` is the words that say where the walker goes.
@@ -158,6 +175,10 @@ fn Sentence.new(typed: Typed, people: [Person]) -> Sentence {
     way: unread.map(at => words[at]),
     names_only_stretches: not paired.is_empty() and named == paired,
   }
+}
+
+fn Sentence.steps(self, places: [Place], snow: Snow, story: [Step]) -> List<Step> {
+  if @names_only_stretches { @along_stretches(places, snow) } else { @along_route(places, story) }
 }
 
 fn Sentence.along_stretches(self, places: [Place], snow: Snow) -> List<Step> {

@@ -25,6 +25,17 @@ pub fn split(line: Str) -> Typed {
   typed
 }
 
+// What would have been typed if the line had stopped just after this many words.
+pub fn Typed.first(self, count: Size) -> Typed {
+  require count <= @words.size
+
+  Typed {
+    words: @words[..count],
+    commas: @commas.filter(at => at < count),
+    arrows: @arrows.filter(at => at < count),
+  }
+}
+
 // What would have been typed if the line had begun just after this many words.
 pub fn Typed.without_first(self, count: Size) -> Typed {
   require count <= @words.size
