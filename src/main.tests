@@ -321,6 +321,23 @@ test "order names two crossings that can't both be kept" {
     """
 }
 
+test "order says that a backward step may mend a crossing, and it does" with scenarios {
+  clash = """
+    No order of these steps fits the crossings:
+      - Well→Stile lies on top of Stile→X, so step 2 must follow step 3.
+    If you have a backward step still to tell, that may mend this.
+    """
+  way_back =
+    "  4. Finn steps back from X to the Stile.\n  5. Finn steps back from the Stile to the Well."
+  scenarios.run(main, autostart: false, () => {
+    expect_replies("--case 59", "Finn walks to Well, Stile, X", [
+      ("order", clash),
+      ("Finn backs to Stile, Well", way_back),
+      ("order", "Your story is already in order."),
+    ])
+  })
+}
+
 test "order shows where an impossible story gets stuck, and leaves it alone" with scenarios {
   story = """
     Finn walks to Gate, X
