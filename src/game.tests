@@ -243,6 +243,25 @@ test "the solution's own words solve the case, and sketch its snow" {
   expect_map_shows(reply(typed + ["sketch"]), elopement_snow())
 }
 
+test "order never rules out the start of a true story" {
+  set_time_limit(120s)
+  var clashes = 0
+  for number in 0..60 {
+    case = generate(CaseId { level: :easy, number: u32(number) })
+    for told in 1..=case.truth.size {
+      var game = Game.new(case)
+      game.current.notebook.add(case.truth[..told])
+      page = game.current.order()
+      if not page.starts_with("No order") { continue }
+      clashes += 1
+      expect case.truth[told..].any(step => step.gait == :backward)
+      expect page.ends_with("\nIf you have a backward step still to tell, that may mend this.")
+    }
+  }
+
+  expect clashes > 0
+}
+
 test "a sketch names the prints that it can't draw" {
   expect reply(["ada walks mill", "sketch"]).contains("It also leaves Inn→Mill")
 }
