@@ -49,5 +49,5 @@ The game's `rules` and `help` pages (src/guide.stet) give the rules of the snow 
 - `order` interleaves the walkers' steps, and answers within two seconds. A carry is the carrier's step. An order works if every step is possible and, at each crossing of two stretches that the story treads, the top one is trodden last. All else is left to `submit`, which judges the story in the order that it has.
 - Of the orders that work, `order` takes the one whose first step has the lowest present number, then its second, and so on. It leaves alone a story that's empty, has more than 40 steps, works already or has no order that works, and says why.
 - If no order makes every step possible, `order` takes the one that starts with the most possible steps, ignoring crossings and with ties as above. It lists each walker's next step from there, lowest number first.
-- If only the crossings are in the way, `order` lists the fewest that no order of possible steps keeps together, as `tracks` orders them. A tie goes to the list whose first crossing comes earliest there, then its second, and so on. Each names the highest-numbered step on its two stretches.
+- If only the crossings are in the way, `order` lists the fewest that no order of possible steps keeps together, as `tracks` orders them. A tie goes to the list whose first crossing comes earliest there, then its second, and so on. Each names the highest-numbered step on its two stretches. Straight after the list comes the line "If you have a backward step still to tell, that may mend this."
 - `order`, `before`, `after` and `erase Finn` are each one change for `undo`, unless they changed nothing.

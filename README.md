@@ -61,7 +61,8 @@ may not be noticed: `Finn walks to the Hall, backward` and `Finn backs to the Ga
 are both read as all backward.
 
 You can also work one person at a time. Tell each route by itself, and `order` interleaves them, or
-says why no order works. It takes up to 40 steps. `erase Finn` removes one walker's steps, and
+says why no order works. It takes up to 40 steps, and goes only by those that you've told, so a backward
+step that's still to tell may mend a crossing that it lists. `erase Finn` removes one walker's steps, and
 `before 3 Finn walks to X` or `after 3 …` puts steps into the middle of the story. `nudge Finn` offers
 a step of Finn's own, and never anyone else's.
 

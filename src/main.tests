@@ -289,6 +289,7 @@ test "order names a crossing that one walker's own route breaks" with scenarios 
   clash = """
     No order of these steps fits the crossings:
       - Forge→Gate lies on top of Forge→Well, so step 2 must follow step 3.
+    If you have a backward step still to tell, that may mend this.
     """
   scenarios.run(main, autostart: false, () => {
     expect_replies("--case 11", story, [
@@ -318,6 +319,7 @@ test "order names two crossings that can't both be kept" {
     No order of these steps fits the crossings:
       - Pond→Forge lies on top of Hall→Forge, so step 11 must follow step 6.
       - Hall→Forge lies on top of Lodge→Pond, so step 6 must follow step 12.
+    If you have a backward step still to tell, that may mend this.
     """
 }
 

@@ -122,5 +122,6 @@ pub fn on_clash(story: [Step], crossings: [Crossing]) -> Text {
       + "{last_number(story, under)}."
   })
 
-  "No order of these steps fits the crossings:\n{bullets(demands)}"
+  "No order of these steps fits the crossings:\n{bullets(demands)}\n"
+    + "If you have a backward step still to tell, that may mend this."
 }
