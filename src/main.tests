@@ -100,6 +100,21 @@ test "undo counts a new that reopened the case, and not one that was refused" wi
   })
 }
 
+test "new with two numbers or two levels is refused, and leaves the case open" with scenarios {
+  refusal = "A case is easy, medium or hard, with a number from 0 to 4294967295."
+  scenarios.run(main, autostart: false, () => {
+    expect_replies("--case 11", "Finn walks to Gate", [
+      ("new 12,345", refusal),
+      ("new hard 1,000", refusal),
+      ("new hard 12 345", refusal),
+      ("new 5 5", refusal),
+      ("new easy hard", refusal),
+      ("story", reply_after("Finn walks to Gate")),
+      ("new easy, 5", opening_of(5)),
+    ])
+  })
+}
+
 test "each stretch that's named is one step, wherever the walker is" with scenarios {
   scenarios.run(main, autostart: false, () => {
     expect_dialog(:easy, 11, [
