@@ -128,6 +128,13 @@ fn read_span(word: Str, story: [Step]) -> Span {
 
 // With no number, it's the next case, and after the last comes the first.
 fn read_case_id(typed: [Text], current: CaseId) -> CaseId {
+  // No word is ignored.
+  claim if succeeds {
+    every word in typed {
+      Level.from_name(word) == result.level or word.to_int() == Int(result.number)
+    }
+  }
+
   var id = CaseId { ..current, number: current.number +% 1 }
   for word in typed {
     if Level.from_name(word) is some(level) {
