@@ -25,10 +25,11 @@
 16. Asking for a nudge changes nothing: not my story, not what `undo` takes back, and not the next hint.
 17. Each step that a nudge offers leaves me exactly one step nearer to an accepted story, whomever I ask about.
 18. A sentence adds no step if it tells a step before any word for going backward, and has "back", "backward" or "backwards" straight after "and" or "then", whatever the commas.
+19. `new` never ignores a number or a level that I typed.
 
 ## Other rules that a player would notice
 The game's `rules` and `help` pages (src/guide.stet) give the rules of the snow and the commands.
-- A level and a number from 0 to 4294967295 always give the same case, since players pass them on. `new` alone opens the next number.
+- A level and a number from 0 to 4294967295 always give the same case, since players pass them on. `new` alone opens the next number. A `new` with more than one number, whether commas or spaces part them, or more than one level, is refused, even if they're the same.
 - `new` asks nothing. Once the open case has no change left to take back, `undo` returns to the case before it, with its story, that story's earlier versions and the hints given, and prints its opening and its story. This goes back through every `new` that wasn't refused, even one that reopened the same case.
 - Easy cases have 3 people and 6 to 8 stretches, medium ones 4 and 9 to 11, and hard ones 4 and 12 to 14. A hard one can take a few seconds to make.
 - The first clue is always that the missing walker isn't at home. There's at least one more, and each of those is needed to settle the ending.

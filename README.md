@@ -52,7 +52,8 @@ often as you like. If you're stuck, there are `hint`, `nudge` and `solution`. Th
     submit
 
 A sentence can also name stretches as the game prints them, as in `Finn backs Gate→X`. `new` opens
-another case, and `undo` brings back the one before it.
+another case, and `undo` brings back the one before it. `new` takes at most one level and one number, as in
+`new hard 12345`, so `new 12,345` is refused.
 
 A sentence goes all forward or all backward, and one that turns around is refused. If it tells a step
 before any word for going backward, then "back", "backward" or "backwards" straight after "and" or "then"
@@ -115,9 +116,12 @@ of the story's tracks cross, the top one is trodden last.
   order is possible, and no possible order keeps them all.
 - If some interleaving of your routes, of up to 40 steps, would be accepted, it leaves one that's accepted.
 
-These proofs stop short of the words that you type and read, and of the drawn map. That each command runs
-the right proved code, on the steps or the person that you named, is only tested. The proofs don't say that
-making a case ever finishes, or that the game can't stop on one of its own checks.
+**Proved** of `new` (src/commands.stet): unless it's refused, each word after it is the level or the number of
+the case that it picks. Splitting the line into words, and which lines are refused, are only tested.
+
+Otherwise these proofs stop short of the words that you type and read, and of the drawn map. That each
+command runs the right proved code, on the steps or the person that you named, is only tested. The proofs
+don't say that making a case ever finishes, or that the game can't stop on one of its own checks.
 
 **Checked each time a case is made:** its true story is accepted, so it can be solved and its clues are true.
 More stretches in the missing walker's size point into X than out of it, or else another case is made.

@@ -135,12 +135,17 @@ fn read_case_id(typed: [Text], current: CaseId) -> CaseId {
     }
   }
 
-  var id = CaseId { ..current, number: current.number +% 1 }
-  for word in typed {
-    if Level.from_name(word) is some(level) {
-      id.level = level
-    } else if word.to_int() is some(whole) and u32.of(whole) is some(number) {
-      id.number = number
+  var level: Level? = none, number: u32? = none
+  for at, word in typed {
+    invariant every done in typed[..at] {
+      (level is some(named) and Level.from_name(done) == named)
+        or (number is some(named) and done.to_int() == Int(named))
+    }
+
+    if level is none and Level.from_name(word) is some(named) {
+      level = named
+    } else if number is none and word.to_int() is some(whole) and u32.of(whole) is some(named) {
+      number = named
     } else {
       fail Mistake {
         message: "A case is easy, medium or hard, with a number from 0 to {u32.max_value()}.",
@@ -148,5 +153,5 @@ fn read_case_id(typed: [Text], current: CaseId) -> CaseId {
     }
   }
 
-  id
+  CaseId { level: level else current.level, number: number else (current.number +% 1) }
 }
