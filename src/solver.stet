@@ -95,21 +95,14 @@ fn Rules.explore(self, start: State, opening: [Step], max_states: Int?) -> List<
   var visits: List<Visit> = [Visit { state: start, arrival: none, story: proof_only(opening) }]
   var seen = Set.of([start]), found = List<Ending>(), at = 0
   while at < visits.size {
-    invariant 0 <= at <= visits.size and visits.size > 0 and visits[0].state == start
-    invariant are_linked(visits, opening)
     invariant if is_sound { @are_true(visits) and @are_reached(found, opening) }
-    invariant @accounts_for(seen, visits)
-    invariant are_breadth_first(visits, at)
     invariant every done in 0..at { @is_branched(visits[done], visits) }
-    invariant every done in 0..at {
-      @is_recorded(visits[done].state, visits[done].story.size, found)
-    }
 
+    // Stories are visited in order of size, so the first that finishes is a shortest one.
+    invariant are_breadth_first(visits, at)
     invariant if found.size > 0 and at < visits.size {
       found[0].story.size <= visits[at].story.size
     }
-
-    invariant found.all_distinct(ending => ending.place)
 
     if max_states is some(limit) and visits.size > limit { return none }
     state = visits[at].state

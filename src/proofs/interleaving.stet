@@ -10,8 +10,8 @@ pub proof fn loses_no_step(order: [Step], story: [Step]) {
   claim is_permutation(order, story)
 
   prove every step in order + story { order.count_of(step) == story.count_of(step) } by {
-    counts_by_walker(order, step)
-    counts_by_walker(story, step)  // Both count it among the same walker's steps.
+    counts_by_walker(order, step)  // The order counts it among its walker's steps,
+    counts_by_walker(story, step)  // and the story has those same steps.
   }
 }
 
