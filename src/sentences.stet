@@ -130,11 +130,8 @@ fn joins_on_backward(words: [Text]) -> Bool {
 fn tells_forward_step(opening: Typed, mystery: Mystery, places: [Place], story: [Step]) -> Bool {
   require opening.words.size >= 2
 
-  steps = Sentence.new(opening, mystery.people)
-      .steps(places, mystery.snow, story) catch Mistake(_) {
-    return false
-  }
-
+  sentence = Sentence.new(opening, mystery.people) catch Mistake(_) { return false }
+  steps = sentence.steps(places, mystery.snow, story) catch Mistake(_) { return false }
   steps.any(step => step.gait == :forward)
 }
 

@@ -47,3 +47,17 @@ grep -q 'This could come next: Finn walks from the Mill' replies
 grep -q 'This could come next: Cora walks from the Inn' replies
 grep -q '^Your story goes astray at step 20002\.' replies
 grep -q 'only Ada, Cora and Finn\.$' replies
+
+# A turn after 10,000 stretches adds no step, and a `new` with 100,000 numbers opens no case.
+{
+  printf 'Finn walks'
+  for _ in $(seq 10000); do printf ' from Gate→X,'; done
+  printf ' and then backward\nnew '
+  seq -s, 100000
+  echo story
+} > input
+"$PROGRAM" --case 11 < input > replies
+
+grep -q '^A sentence goes all forward or all backward' replies
+grep -q '^A case is easy, medium or hard' replies
+grep -q '^Your story is empty' replies
