@@ -5,6 +5,7 @@
 - **What counts as evidence?** Taken as true facts beside the tracks, such as a dropped scarf or someone seen at a window.
 - **May someone walk backward over fresh snow?** Taken as no: the spec only has them step back in their own prints.
 - **May someone step backward while carrying?** Taken as yes, and it deepens the prints.
+- **Does "Finn walks to the Gate and back to the Hall" turn around if he's already at the Gate?** Taken as no: a route may name the place that it starts from, so no step is told before "back", and it's one backward step.
 
 ## Rules that must always hold
 1. An accepted story accounts for every print, and invents none.

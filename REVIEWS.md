@@ -1,5 +1,8 @@
 # Reviews
 
+The bugs in both reviews of 2027-01-08 have been fixed, and the owner has settled their questions. README.md
+and NOTES.md say what holds today.
+
 ## 2027-01-08, of 0813c1e
 
 ### What was tried
