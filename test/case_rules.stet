@@ -1,5 +1,6 @@
 // Checks what NOTES.md and README.md say of every case, on more cases than a plain test has time
 // for.
+import parallel
 import /src/game { Game }
 import /src/generator { Case, CaseId, Level, generate }
 import /src/mystery { Clue, Mystery }
@@ -26,7 +27,7 @@ table cases_to_try(level: Level) -> u32 {
 // For these hard cases, the first puzzle that's invented has no prints that stop at X.
 const second_tries: List<u32> = [29, 128, 231, 346, 442, 499, 504, 842, 964, 998, 19207]
 
-fn broken_rules(case: Case) -> List<Str> {
+fn broken_rules(case: Case) -> List<Text> {
   Case { id, mystery, truth, .. } = case
   Mystery { people, missing, snow, evidence } = mystery
   promise = promise_of(id.level)
@@ -35,7 +36,7 @@ fn broken_rules(case: Case) -> List<Str> {
   var uncrossed = copy mystery
   uncrossed.snow.crossings.clear()
 
-  rules: List<(Str, Bool)> = [
+  rules: List<(Text, Bool)> = [
     ("the count of people", people.size == promise.people),
     ("names differ", Set.of(people.map(person => person.villager)).size == people.size),
     ("the count of boot sizes", Set.of(people.map(person => person.boot)).size == promise.boots),
@@ -137,8 +138,9 @@ fn main() -> u8 {
   for level in Level.all {
     var numbers = List.filled_by(cases_to_try(level), number => u32(number))
     if level == :hard { numbers.extend(second_tries) }
-    for number in numbers {
-      for rule in broken_rules(generate(CaseId { level, number })) {
+    broken = parallel.map(numbers, number => broken_rules(generate(CaseId { level, number })))
+    for at, number in numbers {
+      for rule in broken[at] {
         Console.print("{level} case {number} breaks a rule: {rule}")
         exit_code = 1
       }
