@@ -585,3 +585,35 @@ test "a turn is refused however it's spelled, and other sentences stay backward"
     ])
   })
 }
+
+test "a sentence that can't be read as going one way says why" with scenarios {
+  turn = """
+    A sentence goes all forward or all backward. Tell the way back on a line of
+    its own, as in "Ada backs to Oak".
+    """
+  arrows = """
+    To step backward, name each stretch by itself, as in "Ada backs Oak→X,
+    Inn→Oak", or use no arrows, as in "Ada backs to Oak, Inn".
+    """
+  scenarios.run(main, autostart: false, () => {
+    expect_dialog(:easy, 11, [
+      ("Finn walks to Gate", "  1. Finn walks from the Hall to the Gate."),
+      ("Finn walks to X, back to the Gate", turn),
+      ("Finn walks Gate→X, back Gate→X", turn),
+      ("Finn backs to the Hall and back", turn),
+      (
+        "Finn walks to X and back to the Mill",
+        "There's no \"mill\" on this map. It has Barn, Forge, Gate, Hall, Well and X.",
+      ),
+      ("Finn backs X→Gate→Hall", arrows),
+      (
+        "Finn walks to the Gate and back to the Hall",
+        "  2. Finn steps back from the Gate to the Hall.",
+      ),
+      (
+        "Finn walks from X to the Gate backward, to the Hall backward",
+        "  3. Finn steps back from X to the Gate.\n  4. Finn steps back from the Gate to the Hall.",
+      ),
+    ])
+  })
+}

@@ -82,6 +82,34 @@ test "it's no turn if no step is told before the first word for going backward" 
     == [backs(bram, :forge, :oak), backs(bram, :oak, :well)]
 }
 
+test "a last word of back is a turn, even where backward would go with the step before it" {
+  start = each("Ada walks to Oak", "Ada backs to Oak", "Ada walks back to Oak")
+  expect steps_in("{start} back") fails Mistake { message: turn_refusal }
+  expect steps_in("{start} backward") == [backs(ada, :inn, :oak)]
+}
+
+test "after a forward route, going backward is a turn unless each step has its own adverb" {
+  line = each(
+    "Ada walks to Oak, X backward",
+    "Ada walks to Oak backward, X",
+    "Ada walks to Oak, backward to X backward",
+  )
+  expect steps_in(line) fails Mistake { message: turn_refusal }
+  expect steps_in("Ada walks to Oak backward to X backward")
+    == [backs(ada, :inn, :oak), backs(ada, :oak, :x)]
+}
+
+test "an opening's arrows count before and or then, and are passed over without one" {
+  // These are two stretches, but no route, since a route has just one "from".
+  opening = "Bram walks from Forge→Oak, from Oak→Gate"
+  expect steps_in("{opening} and back Gate→Well") fails Mistake { message: turn_refusal }
+  expect steps_in("{opening}, back Gate→Well")
+    == [backs(bram, :forge, :oak), backs(bram, :oak, :gate), backs(bram, :gate, :well)]
+
+  // This is a route to the Oak, but no stretch.
+  expect steps_in("Bram walks Oak→Oak, back to Well") fails Mistake { message: turn_refusal }
+}
+
 test "no step is written down the other way from how it was told" {
   (forward, backward) = (each(0..3), each(0..3))
   (opening, rider) = each(("Bram walks", none), ("Bram carries Ada", some(ada)))
