@@ -4,7 +4,7 @@ import ./notebook { Span }
 import ./sentences
 import ./story { Step }
 import ./village { Boot, Person, Place }
-import ./words { Mistake, Typed, person_named, read_place, split }
+import ./words { Mistake, Typed, person_named, read_person, read_place, split }
 
 pub type Command =
   | help
@@ -65,7 +65,7 @@ fn read_command(typed: Typed, case: Case, story: [Step]) -> Command? {
     ["submit" | "check"] => :submit
     ["hint"] => :hint
     ["nudge"] => :nudge(none)
-    ["nudge", name] => :nudge(sentences.read_person(name, case.mystery.people))
+    ["nudge", name] => :nudge(read_person(name, case.mystery.people))
     ["solution"] => :solution
     ["new", ..] => :open(read_case_id(typed.words[1..], case.id))
     ["quit" | "exit"] => :quit

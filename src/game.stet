@@ -9,10 +9,10 @@ import ./notebook { Notebook }
 import ./ordering { can_be_accepted, can_be_ordered, interleaves, max_steps, put_in_order, works }
 import ./prose { bullets, paragraph, series }
 import ./report
-import ./sentences { tell_all, tell_from }
 import ./snow { Snow }
 import ./story { Line }
 import ./survey
+import ./telling { tell_all, tell_from }
 import ./village { Boot }
 
 // A case, with all that the player has done in it.

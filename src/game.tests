@@ -2,8 +2,8 @@ import random
 import ./generator { CaseId }
 import ./map_reader { expect_map_shows }
 import ./samples { ada, bram, elopement, elopement_case, elopement_snow, line, walks }
-import ./sentences
 import ./story { Gait, Step }
+import ./telling { tell }
 import ./village { Place }
 
 // The reply to the last of these lines.
@@ -154,7 +154,7 @@ fn modeled(change: Edit, story: [Step]) -> (Text, List<Step>?) {
 test "typed revisions agree with a plain list of drafts" (changes: List<Edit>) {
   var game = Game.new(elopement_case()), drafts: List<List<Step>> = [[]]
   for at, step in elopement() {
-    _ = game.respond(sentences.tell(step))
+    _ = game.respond(tell(step))
     drafts.push(elopement()[..=at])
   }
 
@@ -316,7 +316,7 @@ test "undo goes back through every case, each just as it was left" (actions: Act
     latest = model.size - 1
     Case { id, truth, .. } = cases[latest]
     typed: Text = match action {
-      :walk => sentences.tell(truth[0])
+      :walk => tell(truth[0])
       :open_next => "new"
       :reopen => "new {id.number}"
       :open_nothing => "new impossible"

@@ -1,9 +1,9 @@
 import ./drawing { draw }
 import ./map_reader { expect_map_shows }
-import ./sentences { tell_from }
 import ./snow { Crossing, depth_left, leaves_crossing }
 import ./story { misstep, whereabouts }
 import ./survey { briefing }
+import ./telling { tell_from }
 import ./village { Person }
 
 test "a case is settled, needs each of its clues, and is shown truly on its map" {

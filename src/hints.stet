@@ -1,9 +1,9 @@
 // Help for a player who is stuck. It's deduced from what they've been told, and not from the truth.
 import ./judge { accepts, fits }
 import ./mystery { Clue, Mystery }
-import ./sentences { tell }
 import ./solver { endings, steps_to_try, takes_at_least }
 import ./story { Line, Step, ends_at, whereabouts }
+import ./telling { tell }
 import ./village { Person, Place }
 
 type Fact = stepped_back(Line) | carried(Person) | ended(Person, Place)

@@ -3,9 +3,9 @@ import ./judge { Verdict, fits, verdict }
 import ./mystery { Mystery }
 import ./ordering { can_be_ordered, is_clash }
 import ./prose { bullets, clue_text, paragraph, prints, series }
-import ./sentences { tell_numbered }
 import ./snow { Crossing, Snow, Stretch }
 import ./story { Line, Step, lines_walked, misstep, whereabouts }
+import ./telling { tell_numbered }
 import ./village { Place }
 
 pub fn on_story(mystery: Mystery, story: [Step]) -> Text {

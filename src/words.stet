@@ -63,6 +63,12 @@ pub fn person_named(word: Str, people: [Person]) -> Person? {
   people.first_where(person => is_short_for(word, person.villager.title))
 }
 
+pub fn read_person(word: Str, people: [Person]) -> Person {
+  person = person_named(word, people)
+  names = series(people.map(each => "{each}"))
+  person else fail Mistake { message: "There's no \"{word}\" in this case, only {names}." }
+}
+
 pub fn read_place(word: Str, places: [Place]) -> Place {
   if places.first_where(place => is_short_for(word, place.title)) is some(place) { return place }
   titles = places.map(place => "{place.title}").sorted()

@@ -4,10 +4,10 @@ import parallel
 import /src/game { Game }
 import /src/generator { Case, CaseId, Level, generate }
 import /src/mystery { Clue, Mystery }
-import /src/sentences { tell }
 import /src/solver { endings }
-import /src/survey { tracks }
 import /src/story { whereabouts }
+import /src/survey { tracks }
+import /src/telling { tell }
 
 // These numbers are the documents', and not the generator's.
 data Promise { people: Int, boots: Int, fewest_stretches: Int, most_stretches: Int }

@@ -2,8 +2,8 @@
 import random { Rng }
 import /src/game { Game }
 import /src/generator { Case, CaseId, generate }
-import /src/sentences { tell }
 import /src/story { Step, misstep, whereabouts }
+import /src/telling { tell }
 
 // Everyone wanders over clean snow before they take to the tracks, so that crossings come up late.
 fn long_story(case: Case, edit rng: Rng) -> List<Step> {
