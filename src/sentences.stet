@@ -32,9 +32,7 @@ pub fn read(typed: Typed, mystery: Mystery, places: [Place], story: [Step]) -> L
 
   // Going backward, an arrow could show the way that the toes point or the way that the walker
   // goes.
-  if sentence.gait == :backward
-      and not typed.arrows.is_empty()
-      and not sentence.names_only_stretches {
+  if sentence.gait == :backward and sentence.way is :route(_) and not typed.arrows.is_empty() {
     fail Mistake {
       message: "To step backward, name each stretch by itself, as in \"Ada backs Oak→X, Inn→Oak\", "
         + "or use no arrows, as in \"Ada backs to Oak, Inn\".",
@@ -91,14 +89,12 @@ fn tells_forward_step(opening: Typed, mystery: Mystery, places: [Place], story: 
   steps.any(step => step.gait == :forward)
 }
 
-// `way` is the words that say where the walker goes.
-type Sentence {
-  walker: Person,
-  gait: Gait,
-  rider: Person?,
-  way: List<Text>,
-  names_only_stretches: Bool,
-}
+type Sentence { walker: Person, gait: Gait, rider: Person?, way: Way }
+
+// The words that say where the walker goes. They haven't been looked up on the map yet.
+type Way =
+  | route(List<Text>)      // each place in turn, perhaps after "from" and the place to start at
+  | stretches(List<Text>)  // the two ends of the first stretch, then of the second, and so on
 
 // A "back" anywhere in the sentence applies to every step.
 fn Sentence.new(typed: Typed, people: [Person]) -> Sentence {
@@ -119,24 +115,30 @@ fn Sentence.new(typed: Typed, people: [Person]) -> Sentence {
     none
   }
 
-  named = unread.filter(at => words[at] != "from")
+  Sentence { walker, gait, rider, way: way_at(unread, typed) }
+}
+
+// The words at these positions are stretches if the places all come in pairs joined by an arrow.
+fn way_at(positions: [Int], typed: Typed) -> Way {
+  named = positions.filter(at => typed.words[at] != "from")
   paired = typed.arrows.flat_map(at => [at - 1, at])
-  Sentence {
-    walker,
-    gait,
-    rider,
-    way: unread.map(at => words[at]),
-    names_only_stretches: not paired.is_empty() and named == paired,
+  if not paired.is_empty() and named == paired {
+    :stretches(named.map(at => typed.words[at]))
+  } else {
+    :route(positions.map(at => typed.words[at]))
   }
 }
 
 fn Sentence.steps(self, places: [Place], snow: Snow, story: [Step]) -> List<Step> {
-  if @names_only_stretches { @along_stretches(places, snow) } else { @along_route(places, story) }
+  match @way {
+    :route(stops) => @along_route(stops, places, story)
+    :stretches(ends) => @along_stretches(ends, places, snow)
+  }
 }
 
-fn Sentence.along_stretches(self, places: [Place], snow: Snow) -> List<Step> {
-  ends = @way.filter(word => word != "from").map(word => read_place(word, places))
-  ends.chunks(2).map(pair => @step_between(pair[0], pair[1], snow))
+fn Sentence.along_stretches(self, ends: [Text], places: [Place], snow: Snow) -> List<Step> {
+  named = ends.map(word => read_place(word, places))
+  named.chunks(2).map(pair => @step_between(pair[0], pair[1], snow))
 }
 
 fn Sentence.step_between(self, first: Place, second: Place, snow: Snow) -> Step {
@@ -149,8 +151,8 @@ fn Sentence.step_between(self, first: Place, second: Place, snow: Snow) -> Step 
   if is_reversed { @step(second, first) } else { @step(first, second) }
 }
 
-fn Sentence.along_route(self, places: [Place], story: [Step]) -> List<Step> {
-  var rest = copy @way, here = whereabouts(story, @walker)
+fn Sentence.along_route(self, stops: [Text], places: [Place], story: [Step]) -> List<Step> {
+  var rest = copy stops, here = whereabouts(story, @walker)
   if rest is ["from", ..] {
     _ = rest.remove(0)
     here = read_place(next(edit rest), places)
