@@ -2,8 +2,9 @@
 import ./mystery { Mystery }
 import ./snow { Snow }
 import ./story { Gait, Line, Step, whereabouts }
+import ./turns { turns_around }
 import ./village { Person, Place }
-import ./words { Mistake, Typed, read_person, read_place }
+import ./words { Mistake, Typed, joins_parts, means_backward, read_person, read_place }
 
 type Verb = walks | backs | carries
 
@@ -23,7 +24,7 @@ pub fn read(typed: Typed, mystery: Mystery, places: [Place], story: [Step]) -> L
 
   sentence = Sentence.new(typed, mystery.people)
   steps = sentence.steps(places, mystery.snow, story)
-  if turns_around(typed, steps.size, mystery, places, story) {
+  if turns_around(typed, steps.size, opening => walks_forward(opening, mystery, places, story)) {
     fail Mistake {
       message: "A sentence goes all forward or all backward. Tell the way back on a line of its "
         + "own, as in \"Ada backs to Oak\".",
@@ -42,46 +43,8 @@ pub fn read(typed: Typed, mystery: Mystery, places: [Place], story: [Step]) -> L
   steps
 }
 
-fn turns_around(
-  typed: Typed,
-  step_count: Size,
-  mystery: Mystery,
-  places: [Place],
-  story: [Step],
-) -> Bool {
-  require typed.words.size >= 2
-
-  words = typed.words
-  turn = 2 + (words[2..].find_where(means_backward) else return false)
-
-  // As in "Ada walks to X and then backward", whatever the commas.
-  if joins_on_backward(words) and tells_forward_step(typed.first(turn), mystery, places, story) {
-    return true
-  }
-
-  // As in "Ada walks to the Oak backward", but not "to X and back to the Oak backward".
-  ends_in_adverb = words.last() == "backward" or words.last() == "backwards"
-  opens_a_part = typed.pauses_before(turn) and not typed.pauses_before(turn + 1)
-  if ends_in_adverb and words.count(means_backward) == step_count and not opens_a_part {
-    return false
-  }
-
-  // In "Ada walks to X, back to the Oak", the words before "back" already tell a forward route.
-  tells_forward_step(Typed { words: words[..turn] }, mystery, places, story)
-    or words.last() == "back"
-}
-
-// Whether any word for going backward comes straight after "and" or "then".
-fn joins_on_backward(words: [Text]) -> Bool {
-  for at in 1..words.size {
-    if words[at - 1] is "and" | "then" and means_backward(words[at]) { return true }
-  }
-
-  false
-}
-
-// Reads the opening of a sentence as if it stood alone.
-fn tells_forward_step(opening: Typed, mystery: Mystery, places: [Place], story: [Step]) -> Bool {
+// Whether the opening of a sentence would tell a forward step, if it stood alone.
+fn walks_forward(opening: Typed, mystery: Mystery, places: [Place], story: [Step]) -> Bool {
   require opening.words.size >= 2
 
   sentence = Sentence.new(opening, mystery.people) catch Mistake(_) { return false }
@@ -106,7 +69,9 @@ fn Sentence.new(typed: Typed, people: [Person]) -> Sentence {
   gait: Gait = if verb == :backs or words.any(means_backward) { :backward } else { :forward }
   var unread = List<Int>()
   for at in 2..words.size {
-    if not means_backward(words[at]) and words[at] is not "to" | "then" | "and" { unread.push(at) }
+    if not means_backward(words[at]) and not joins_parts(words[at]) and words[at] != "to" {
+      unread.push(at)
+    }
   }
 
   rider: Person? = if verb == :carries {
@@ -176,8 +141,6 @@ fn Sentence.along_route(self, stops: [Text], places: [Place], story: [Step]) -> 
 fn Sentence.step(self, from: Place, to: Place) -> Step {
   Step { walker: @walker, from, to, gait: @gait, rider: @rider }
 }
-
-fn means_backward(word: Str) -> Bool { word is "back" | "backward" | "backwards" }
 
 fn next<T>(edit rest: List<T>) -> T {
   if rest.is_empty() {

@@ -51,8 +51,12 @@ pub fn Typed.without_first(self, count: Size) -> Typed {
 pub fn Typed.pauses_before(self, at: Size) -> Bool {
   require 0 < at <= @words.size
 
-  at == @words.size or @commas.has(at) or @words[at - 1..=at].any(word => word is "and" | "then")
+  at == @words.size or @commas.has(at) or @words[at - 1..=at].any(joins_parts)
 }
+
+pub fn joins_parts(word: Str) -> Bool { word is "and" | "then" }
+
+pub fn means_backward(word: Str) -> Bool { word is "back" | "backward" | "backwards" }
 
 // Any start of a name will do for it, unless it's a word that a player may mean for itself.
 fn is_short_for(word: Str, title: Str) -> Bool {
