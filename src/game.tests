@@ -1,17 +1,11 @@
 import random
 import ./generator { CaseId }
 import ./map_reader { expect_map_shows }
+import ./playing { easy, play, reply }
 import ./samples { ada, bram, elopement, elopement_case, elopement_snow, line, walks }
 import ./story { Gait, Step }
 import ./telling { tell }
 import ./village { Place }
-
-// The reply to the last of these lines.
-fn reply(lines: [Str]) -> Text {
-  var game = Game.new(elopement_case()), last = ""
-  for line in lines { last = game.respond(line) else "" }
-  last
-}
 
 test "the map shows the case's snow, or one size of it" {
   expect_map_shows(reply(["map"]).trim_suffix(legend), elopement_snow())
@@ -38,7 +32,7 @@ test "mistakes are explained" {
   expect reply([each("new -1", "new 4294967296", "new tricky")])
     == "A case is easy, medium or hard, with a number from 0 to 4294967295."
   expect reply([each("erase", "move 3")]) == "Say \"erase 2\" or \"move 3-4 before 1\"."
-  expect reply([" "]) == ""
+  expect play([" "]).replies == []
 }
 
 test "routes can be told one at a time, and then put in order" {
@@ -58,8 +52,7 @@ test "a sentence of stretches adds one step for each, and no other" (
   gait: Gait,
   carries: Bool,
 ) {
-  var game = Game.new(elopement_case())
-  _ = game.respond("bram walks to {start}")
+  var game = play(["bram walks to {start}"]).game
   earlier = game.current.notebook.steps
 
   var meant = List<Step>()
@@ -182,12 +175,6 @@ test "erase takes the start of one name in this case, and reads all else as step
   }
 }
 
-fn steps_after(lines: [Str]) -> List<Step> {
-  var game = Game.new(elopement_case())
-  for line in lines { _ = game.respond(line) }
-  game.current.notebook.steps
-}
-
 test "a sentence that's put in is read as if the story stopped there" {
   sentence = each(
     "Ada walks to Well, Mill",
@@ -196,8 +183,9 @@ test "a sentence that's put in is read as if the story stopped there" {
     "Bram carries Ada Well→Oak, Inn→Mill",
   )
   point = each("after 1", "before 2", "before 2-3", "After 1,")
-  expect steps_after(["ada walks oak x mill", "{point} {sentence}"])
-    == steps_after(["ada walks oak", sentence, "ada walks from oak to x, mill"])
+  put_in = play(["ada walks oak x mill", "{point} {sentence}"]).game
+  told_in_turn = play(["ada walks oak", sentence, "ada walks from oak to x, mill"]).game
+  expect put_in.current.notebook.steps == told_in_turn.current.notebook.steps
 }
 
 test "a bad sentence that's put in is refused as it is alone" {
@@ -247,7 +235,7 @@ test "order never rules out the start of a true story" {
   set_time_limit(120s)
   var clashes = 0
   for number in 0..60 {
-    case = generate(CaseId { level: :easy, number: u32(number) })
+    case = easy(u32(number))
     for told in 1..=case.truth.size {
       var game = Game.new(case)
       game.current.notebook.add(case.truth[..told])

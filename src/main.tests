@@ -1,8 +1,10 @@
 // These tests run the real main on a simulated machine.
 import server/scenarios { CommandResult, run_command }
+import ./generator { Case }
+import ./playing { easy, hard, medium, play, reply }
 
 test "a game opens, answers each line, and stops at quit or the end of its input" with scenarios {
-  opening = Game.new(generate(CaseId { level: :easy, number: 5 })).opening()
+  opening = opening_of(5)
   scenarios.run(main, autostart: false, () => {
     expect run_command("--case 5") == CommandResult { stdout: "{opening}\n\n" }
     expect run_command("--case 5", input: "\nmap 0\r\nquit\nmap\n") == CommandResult {
@@ -41,20 +43,25 @@ test "the story in README.md solves case 11" with scenarios {
   })
 }
 
-fn opening_of(number: u32, level: Level = :easy) -> Text {
-  Game.new(generate(CaseId { level, number })).opening()
-}
+fn opening_of(number: u32) -> Text { Game.new(easy(number)).opening() }
 
-// Types each line, and expects the case's opening and then just these replies.
-fn expect_dialog(level: Level, number: u32, turns: [(Str, Text)]) {
-  var input = "", stdout = "{opening_of(number, level)}\n\n"
-  for (line, reply) in turns {
+// Tells the story, and then expects just these replies to the lines that follow it.
+fn expect_dialog(case: Case, story: Str = "", turns: [(Str, Text)]) {
+  var input = "{story}\n", stdout = "{Game.new(case).opening()}\n\n"
+  for page in play([story], case).replies { stdout.add("{page}\n\n") }
+  for (line, page) in turns {
     input.add("{line}\n")
-    stdout.add("{reply}\n\n")
+    stdout.add("{page}\n\n")
   }
 
-  expect run_command("--level {level} --case {number}", input: input) == CommandResult { stdout }
+  arguments = "--level {case.id.level} --case {case.id.number}"
+  scenarios.run(main, autostart: false, () => {
+    expect run_command(arguments, input: input) == CommandResult { stdout }
+  })
 }
+
+// What `story` prints in case 11 once the story has been told in just this order.
+fn as_told(story: Str) -> Text { reply([story, "story"], easy(11)) }
 
 const finns_way_out =
   "  1. Finn walks from the Hall to the Gate.\n  2. Finn walks from the Gate to X."
@@ -69,67 +76,59 @@ test "undo returns to a case with its story, its earlier versions and its hints"
   back = "  3. Finn steps back from X to the Gate."
   hint = "  - Somebody must have stepped backward in the prints on"
   story = finns_story("{finns_way_out}\n{back}", "Hall > Gate > X < Gate")
-  scenarios.run(main, autostart: false, () => {
-    expect_dialog(:easy, 11, [
-      ("Finn walks to Gate, X", finns_way_out),
-      ("Finn backs to Gate", back),
-      ("hint", "{hint} Gate→X."),
-      ("new", opening_of(12)),
-      ("undo", "{opening_of(11)}\n\n{story}"),
-      ("hint", "{hint} Gate→X.\n{hint} Forge→Gate."),
-      ("undo", finns_story(finns_way_out, "Hall > Gate > X")),
-      ("undo", "Your story is empty."),
-      ("undo", "There's nothing to undo."),
-    ])
-  })
+  expect_dialog(easy(11), turns: [
+    ("Finn walks to Gate, X", finns_way_out),
+    ("Finn backs to Gate", back),
+    ("hint", "{hint} Gate→X."),
+    ("new", opening_of(12)),
+    ("undo", "{opening_of(11)}\n\n{story}"),
+    ("hint", "{hint} Gate→X.\n{hint} Forge→Gate."),
+    ("undo", finns_story(finns_way_out, "Hall > Gate > X")),
+    ("undo", "Your story is empty."),
+    ("undo", "There's nothing to undo."),
+  ])
 }
 
 test "undo counts a new that reopened the case, and not one that was refused" with scenarios {
   step = "  1. Finn walks from the Hall to the Gate."
-  scenarios.run(main, autostart: false, () => {
-    expect_dialog(:easy, 11, [
-      ("Finn walks to Gate", step),
-      ("new 11", opening_of(11)),
-      ("new", opening_of(12)),
-      ("Dov walks to Oak", "  1. Dov walks from the Barn to the Oak."),
-      ("new impossible", "A case is easy, medium or hard, with a number from 0 to 4294967295."),
-      ("undo", "Your story is empty."),
-      ("undo", "{opening_of(11)}\n\nYour story is empty."),
-      ("undo", "{opening_of(11)}\n\n{finns_story(step, "Hall > Gate")}"),
-    ])
-  })
+  expect_dialog(easy(11), turns: [
+    ("Finn walks to Gate", step),
+    ("new 11", opening_of(11)),
+    ("new", opening_of(12)),
+    ("Dov walks to Oak", "  1. Dov walks from the Barn to the Oak."),
+    ("new impossible", "A case is easy, medium or hard, with a number from 0 to 4294967295."),
+    ("undo", "Your story is empty."),
+    ("undo", "{opening_of(11)}\n\nYour story is empty."),
+    ("undo", "{opening_of(11)}\n\n{finns_story(step, "Hall > Gate")}"),
+  ])
 }
 
 test "new with two numbers or two levels is refused, and leaves the case open" with scenarios {
   refusal = "A case is easy, medium or hard, with a number from 0 to 4294967295."
-  scenarios.run(main, autostart: false, () => {
-    expect_replies("--case 11", "Finn walks to Gate", [
-      ("new 12,345", refusal),
-      ("new hard 1,000", refusal),
-      ("new hard 12 345", refusal),
-      ("new 5 5", refusal),
-      ("new easy hard", refusal),
-      ("story", reply_after("Finn walks to Gate")),
-      ("new easy, 5", opening_of(5)),
-    ])
-  })
+  expect_dialog(easy(11), "Finn walks to Gate", [
+    ("new 12,345", refusal),
+    ("new hard 1,000", refusal),
+    ("new hard 12 345", refusal),
+    ("new 5 5", refusal),
+    ("new easy hard", refusal),
+    ("story", as_told("Finn walks to Gate")),
+    ("new easy, 5", opening_of(5)),
+  ])
 }
 
 test "each stretch that's named is one step, wherever the walker is" with scenarios {
-  scenarios.run(main, autostart: false, () => {
-    expect_dialog(:easy, 11, [
-      ("Edith walks Well→Barn", "  1. Edith walks from the Well to the Barn."),
-      (
-        "Finn backs Gate→X, Hall→Gate",
-        "  2. Finn steps back from X to the Gate.\n  3. Finn steps back from the Gate to the Hall.",
-      ),
-      ("Finn backs X→Gate", "  4. Finn steps back from X to the Gate."),
-      ("Bram backs Hall→Well", "  5. Bram steps back from the Hall to the Well."),
-      ("Bram walks X→Gate", "  6. Bram walks from X to the Gate."),
-      ("clear", "Your story is empty."),
-      ("Finn walks Hall→Gate→X", finns_way_out),
-    ])
-  })
+  expect_dialog(easy(11), turns: [
+    ("Edith walks Well→Barn", "  1. Edith walks from the Well to the Barn."),
+    (
+      "Finn backs Gate→X, Hall→Gate",
+      "  2. Finn steps back from X to the Gate.\n  3. Finn steps back from the Gate to the Hall.",
+    ),
+    ("Finn backs X→Gate", "  4. Finn steps back from X to the Gate."),
+    ("Bram backs Hall→Well", "  5. Bram steps back from the Hall to the Well."),
+    ("Bram walks X→Gate", "  6. Bram walks from X to the Gate."),
+    ("clear", "Your story is empty."),
+    ("Finn walks Hall→Gate→X", finns_way_out),
+  ])
 }
 
 const finn_is_found = """
@@ -142,23 +141,21 @@ const finn_is_found = """
   """
 
 test "case 11 can be solved by naming its stretches" with scenarios {
-  scenarios.run(main, autostart: false, () => {
-    expect_dialog(:easy, 11, [
-      ("Finn walks Hall→Gate, Gate→X", finns_way_out),
-      ("Finn backs Gate→X", "  3. Finn steps back from X to the Gate."),
-      (
-        "Edith walks Forge→Well, then Well→Barn",
-        "  4. Edith walks from the Forge to the Well.\n  5. Edith walks from the Well to the Barn.",
-      ),
-      ("Edith carries Bram Barn→Forge", "  6. Edith carries Bram from the Barn to the Forge."),
-      ("Edith walks Forge→Gate", "  7. Edith walks from the Forge to the Gate."),
-      (
-        "Edith carries Finn back Forge→Gate",
-        "  8. Edith carries Finn back from the Gate to the Forge.",
-      ),
-      ("submit", finn_is_found),
-    ])
-  })
+  expect_dialog(easy(11), turns: [
+    ("Finn walks Hall→Gate, Gate→X", finns_way_out),
+    ("Finn backs Gate→X", "  3. Finn steps back from X to the Gate."),
+    (
+      "Edith walks Forge→Well, then Well→Barn",
+      "  4. Edith walks from the Forge to the Well.\n  5. Edith walks from the Well to the Barn.",
+    ),
+    ("Edith carries Bram Barn→Forge", "  6. Edith carries Bram from the Barn to the Forge."),
+    ("Edith walks Forge→Gate", "  7. Edith walks from the Forge to the Gate."),
+    (
+      "Edith carries Finn back Forge→Gate",
+      "  8. Edith carries Finn back from the Gate to the Forge.",
+    ),
+    ("submit", finn_is_found),
+  ])
 }
 
 test "a wide route in the solution is broken before a sign" with scenarios {
@@ -205,26 +202,7 @@ test "a wide row of tracks is broken after a comma" with scenarios {
     Oak→Lodge    9     deep     Oak→X, Cairn→Oak, Cairn→Lodge, Lodge→Well,
                                 Lodge→Dairy
     """
-  scenarios.run(main, autostart: false, () => expect_dialog(:medium, 17, [("tracks", rows)]))
-}
-
-// Tells the story, and then expects just these replies to the lines that follow it.
-fn expect_replies(arguments: Str, story: Str, turns: [(Str, Text)]) {
-  var input = "{story}\n"
-  var stdout = run_command(arguments, input: input).stdout
-  for (line, reply) in turns {
-    input.add("{line}\n")
-    stdout.add("{reply}\n\n")
-  }
-
-  expect run_command(arguments, input: input) == CommandResult { stdout }
-}
-
-// What the command prints once the story has been told in just this order.
-fn reply_after(story: Str, command: Str = "story", number: u32 = 11, level: Level = :easy) -> Text {
-  var game = Game.new(generate(CaseId { level, number }))
-  for line in story.lines() { _ = game.respond(line) }
-  game.respond(command) else panic("only a blank line has no reply")
+  expect_dialog(medium(17), turns: [("tracks", rows)])
 }
 
 const ediths_route = """
@@ -236,14 +214,12 @@ const ediths_route = """
 
 test "erasing a walker keeps the steps in which they're carried" with scenarios {
   story = "Finn walks to Gate, X\n{ediths_route}"
-  scenarios.run(main, autostart: false, () => {
-    expect_replies("--case 11", story, [
-      ("erase fi", reply_after(ediths_route)),
-      ("erase Bram", reply_after(ediths_route)),
-      ("erase Ada", "I can't find \"ada\" in your story, which has 5 steps."),
-      ("undo", reply_after(story)),
-    ])
-  })
+  expect_dialog(easy(11), story, [
+    ("erase fi", as_told(ediths_route)),
+    ("erase Bram", as_told(ediths_route)),
+    ("erase Ada", "I can't find \"ada\" in your story, which has 5 steps."),
+    ("undo", as_told(story)),
+  ])
 }
 
 test "steps can be put in before or after others" with scenarios {
@@ -254,21 +230,19 @@ test "steps can be put in before or after others" with scenarios {
     Edith walks to Gate
     """
   ending = "Edith carries Finn back to Forge"
-  halfway = reply_after("{story}\nFinn walks to X\n{ending}")
-  scenarios.run(main, autostart: false, () => {
-    expect_replies("--case 11", "{story}\n{ending}", [
-      ("before 6 Finn walks to X", halfway),
-      (
-        "after 5-6 Finn backs to Gate",
-        reply_after("{story}\nFinn walks to X\nFinn backs to Gate\n{ending}"),
-      ),
-      ("submit", finn_is_found),
-      ("after 9 Finn walks to X", "I can't find \"9\" in your story, which has 8 steps."),
-      ("before 2", "Say \"before 3 Ada walks to Oak\"."),
-      ("before 2 submit", "Say \"before 3 Ada walks to Oak\"."),
-      ("undo", halfway),
-    ])
-  })
+  halfway = as_told("{story}\nFinn walks to X\n{ending}")
+  expect_dialog(easy(11), "{story}\n{ending}", [
+    ("before 6 Finn walks to X", halfway),
+    (
+      "after 5-6 Finn backs to Gate",
+      as_told("{story}\nFinn walks to X\nFinn backs to Gate\n{ending}"),
+    ),
+    ("submit", finn_is_found),
+    ("after 9 Finn walks to X", "I can't find \"9\" in your story, which has 8 steps."),
+    ("before 2", "Say \"before 3 Ada walks to Oak\"."),
+    ("before 2 submit", "Say \"before 3 Ada walks to Oak\"."),
+    ("undo", halfway),
+  ])
 }
 
 test "order interleaves routes that were told one at a time" with scenarios {
@@ -288,15 +262,13 @@ test "order interleaves routes that were told one at a time" with scenarios {
       Edith: Forge > Well > Barn > Forge > Gate < Forge
       Finn:  Hall > Gate > X < Gate = Forge
     """
-  scenarios.run(main, autostart: false, () => {
-    expect_dialog(:easy, 11, [("order", "Your story is empty.")])
-    expect_replies("--case 11", story, [
-      ("order", ordered),
-      ("submit", finn_is_found),
-      ("order", "Your story is already in order."),
-      ("undo", reply_after(story)),
-    ])
-  })
+  expect_dialog(easy(11), turns: [("order", "Your story is empty.")])
+  expect_dialog(easy(11), story, [
+    ("order", ordered),
+    ("submit", finn_is_found),
+    ("order", "Your story is already in order."),
+    ("undo", as_told(story)),
+  ])
 }
 
 test "order names a crossing that one walker's own route breaks" with scenarios {
@@ -306,17 +278,15 @@ test "order names a crossing that one walker's own route breaks" with scenarios 
       - Forge→Gate lies on top of Forge→Well, so step 2 must follow step 3.
     If you have a backward step still to tell, that may mend this.
     """
-  scenarios.run(main, autostart: false, () => {
-    expect_replies("--case 11", story, [
-      ("order", "Your story is already in order."),
-      (
-        "Edith walks to Well, Barn",
-        "  3. Edith walks from the Forge to the Well.\n  4. Edith walks from the Well to the Barn.",
-      ),
-      ("order", clash),
-      ("undo", reply_after(story)),
-    ])
-  })
+  expect_dialog(easy(11), story, [
+    ("order", "Your story is already in order."),
+    (
+      "Edith walks to Well, Barn",
+      "  3. Edith walks from the Forge to the Well.\n  4. Edith walks from the Well to the Barn.",
+    ),
+    ("order", clash),
+    ("undo", as_told(story)),
+  ])
 }
 
 test "order names two crossings that can't both be kept" {
@@ -330,7 +300,7 @@ test "order names two crossings that can't both be kept" {
     Finn carries Ada to Forge
     Finn backs to Pond, Lodge
     """
-  expect reply_after(story, "order", 36) == """
+  expect reply([story, "order"], easy(36)) == """
     No order of these steps fits the crossings:
       - Pond→Forge lies on top of Hall→Forge, so step 11 must follow step 6.
       - Hall→Forge lies on top of Lodge→Pond, so step 6 must follow step 12.
@@ -346,13 +316,11 @@ test "order says that a backward step may mend a crossing, and it does" with sce
     """
   way_back =
     "  4. Finn steps back from X to the Stile.\n  5. Finn steps back from the Stile to the Well."
-  scenarios.run(main, autostart: false, () => {
-    expect_replies("--case 59", "Finn walks to Well, Stile, X", [
-      ("order", clash),
-      ("Finn backs to Stile, Well", way_back),
-      ("order", "Your story is already in order."),
-    ])
-  })
+  expect_dialog(easy(59), "Finn walks to Well, Stile, X", [
+    ("order", clash),
+    ("Finn backs to Stile, Well", way_back),
+    ("order", "Your story is already in order."),
+  ])
 }
 
 test "order shows where an impossible story gets stuck, and leaves it alone" with scenarios {
@@ -369,9 +337,7 @@ test "order shows where an impossible story gets stuck, and leaves it alone" wit
       7. Edith carries Bram back from the Gate to the Forge.
       8. Finn carries Bram back from X to the Gate.
     """
-  scenarios.run(main, autostart: false, () => {
-    expect_replies("--case 11", story, [("order", stuck), ("story", reply_after(story))])
-  })
+  expect_dialog(easy(11), story, [("order", stuck), ("story", as_told(story))])
 }
 
 test "order solves a hard case that was told person by person" {
@@ -389,18 +355,17 @@ test "order solves a hard case that was told person by person" {
     Edith walks from Forge to Stile, X
     Edith backs from X to Stile
     """
-  var game = Game.new(generate(CaseId { level: :hard, number: 365 }))
-  for line in story.lines() { _ = game.respond(line) }
-  var by_hand = copy game
-  _ = by_hand.respond("move 16-18 after 6")
-  expect game.respond("order") == by_hand.respond("move 3-4 before 18")
-  expect game.respond("submit") is some(reply) and reply.starts_with("SOLVED.")
+  case = hard(365)
+  by_hand = reply([story, "move 16-18 after 6", "move 3-4 before 18"], case)
+  [.., ordered, verdict] = play([story, "order", "submit"], case).replies else panic("both reply")
+  expect ordered == by_hand and verdict.starts_with("SOLVED.")
 }
 
 test "order takes 40 steps, and no more" {
+  case = easy(11)
   story = "Finn walks to {"Gate, X, ".repeat(20)} Gate"
-  expect reply_after(story, "order") == "I can only order a story of up to 40 steps."
-  expect reply_after("{story}\norder\nerase 41", "order") == """
+  expect reply([story, "order"], case) == "I can only order a story of up to 40 steps."
+  expect reply([story, "order", "erase 41", "order"], case) == """
     No order makes every step possible. At best, it gets stuck here:
       4. Finn walks from the Gate to X.
     """
@@ -410,25 +375,24 @@ const could_come = "Nothing is wrong so far. This could come next:"
 const no_step = "Nothing is wrong so far, but I have no step to offer for"
 
 test "a nudge about Finn follows his route, where a plain one tells of Edith" with scenarios {
-  scenarios.run(main, autostart: false, () => {
-    expect_dialog(:easy, 11, [
-      ("nudge", "{could_come} Edith walks from the Forge to\nthe Well."),
-      ("nudge Finn", "{could_come} Finn walks from the Hall to the\nGate."),
-      ("nudge Edith", "{could_come} Edith walks from the Forge to\nthe Well."),
-      ("Finn walks to Gate", "  1. Finn walks from the Hall to the Gate."),
-      ("nudge f", "{could_come} Finn walks from the Gate to X."),
-      ("Finn walks to X", "  2. Finn walks from the Gate to X."),
-      ("nudge FIN", "{could_come} Finn steps back from X to the\nGate."),
-    ])
-  })
+  expect_dialog(easy(11), turns: [
+    ("nudge", "{could_come} Edith walks from the Forge to\nthe Well."),
+    ("nudge Finn", "{could_come} Finn walks from the Hall to the\nGate."),
+    ("nudge Edith", "{could_come} Edith walks from the Forge to\nthe Well."),
+    ("Finn walks to Gate", "  1. Finn walks from the Hall to the Gate."),
+    ("nudge f", "{could_come} Finn walks from the Gate to X."),
+    ("Finn walks to X", "  2. Finn walks from the Gate to X."),
+    ("nudge FIN", "{could_come} Finn steps back from X to the\nGate."),
+  ])
 }
 
 test "a carry is offered for the carrier, and not for the one who's carried" {
+  case = easy(11)
   story = "Edith walks to Well, Barn"
-  expect reply_after(story, "nudge Edith")
+  expect reply([story, "nudge Edith"], case)
     == "{could_come} Edith carries Bram from the\nBarn to the Forge."
-  expect reply_after(story, "nudge Bram") == "{no_step} Bram."
-  expect reply_after("{story}\nFinn walks to Gate, X\nFinn backs to Gate", "nudge Finn")
+  expect reply([story, "nudge Bram"], case) == "{no_step} Bram."
+  expect reply([story, "Finn walks to Gate, X", "Finn backs to Gate", "nudge Finn"], case)
     == "{no_step} Finn."
 }
 
@@ -438,14 +402,12 @@ test "a nudge about one person blames anyone's step" with scenarios {
     Your story goes astray at step 2. This can't come there: Edith walks from the
     Forge to the Barn.
     """
-  scenarios.run(main, autostart: false, () => {
-    expect_replies("--case 11", story, [
-      ("nudge Finn", astray),
-      ("nudge Bram", astray),
-      ("undo", finns_story("  1. Finn walks from the Hall to the Gate.", "Hall > Gate")),
-      ("nudge Finn", "{could_come} Finn walks from the Gate to X."),
-    ])
-  })
+  expect_dialog(easy(11), story, [
+    ("nudge Finn", astray),
+    ("nudge Bram", astray),
+    ("undo", finns_story("  1. Finn walks from the Hall to the Gate.", "Hall > Gate")),
+    ("nudge Finn", "{could_come} Finn walks from the Gate to X."),
+  ])
 }
 
 test "a nudge about one person says when the story is complete" with scenarios {
@@ -456,79 +418,77 @@ test "a nudge about one person says when the story is complete" with scenarios {
     Edith carries Bram to Forge
     Edith walks to Gate
     """
-  scenarios.run(main, autostart: false, () => {
-    expect_replies("--case 11", story, [
-      ("nudge Edith", "{could_come} Edith carries Finn back from\nthe Gate to the Forge."),
-      (
-        "Edith carries Finn back to Forge",
-        "  8. Edith carries Finn back from the Gate to the Forge.",
-      ),
-      ("nudge Edith", "Your story is complete. Type \"submit\"."),
-      ("nudge Bram", "Your story is complete. Type \"submit\"."),
-    ])
-  })
+  expect_dialog(easy(11), story, [
+    ("nudge Edith", "{could_come} Edith carries Finn back from\nthe Gate to the Forge."),
+    (
+      "Edith carries Finn back to Forge",
+      "  8. Edith carries Finn back from the Gate to the Forge.",
+    ),
+    ("nudge Edith", "Your story is complete. Type \"submit\"."),
+    ("nudge Bram", "Your story is complete. Type \"submit\"."),
+  ])
 }
 
 test "nudges, given or refused, use up no hint and no undo" with scenarios {
   hint = "  - Somebody must have stepped backward in the prints on"
-  scenarios.run(main, autostart: false, () => {
-    expect_dialog(:easy, 11, [
-      ("Finn walks to Gate", "  1. Finn walks from the Hall to the Gate."),
-      ("hint", "{hint} Gate→X."),
-      ("nudge Ada", "There's no \"ada\" in this case, only Bram, Edith and Finn."),
-      ("nudge Finn now", "I didn't follow that. Type \"help\" to see what you can say."),
-      ("before 1 nudge Finn", "Say \"before 3 Ada walks to Oak\"."),
-      ("nudge Edith", "{could_come} Edith walks from the Forge to\nthe Well."),
-      ("hint", "{hint} Gate→X.\n{hint} Forge→Gate."),
-      ("undo", "Your story is empty."),
-      ("undo", "There's nothing to undo."),
-    ])
-  })
+  expect_dialog(easy(11), turns: [
+    ("Finn walks to Gate", "  1. Finn walks from the Hall to the Gate."),
+    ("hint", "{hint} Gate→X."),
+    ("nudge Ada", "There's no \"ada\" in this case, only Bram, Edith and Finn."),
+    ("nudge Finn now", "I didn't follow that. Type \"help\" to see what you can say."),
+    ("before 1 nudge Finn", "Say \"before 3 Ada walks to Oak\"."),
+    ("nudge Edith", "{could_come} Edith walks from the Forge to\nthe Well."),
+    ("hint", "{hint} Gate→X.\n{hint} Forge→Gate."),
+    ("undo", "Your story is empty."),
+    ("undo", "There's nothing to undo."),
+  ])
 }
 
 test "nudges follow the missing walker until she's picked up" with scenarios {
+  case = easy(36)
   story = "Ada walks to Pond, Yew, X\nAda backs to Yew"
-  expect reply_after("", "nudge Finn", 36) == "{could_come} Finn walks from the Lodge to\nthe Pond."
-  scenarios.run(main, autostart: false, () => {
-    expect_replies("--case 36", story, [
-      ("nudge Ada", "{could_come} Ada steps back from the Yew to\nthe Pond."),
-      ("Ada backs to Pond", "  5. Ada steps back from the Yew to the Pond."),
-      ("Finn walks to Pond", "  6. Finn walks from the Lodge to the Pond."),
-      ("Edith walks to Forge", "  7. Edith walks from the Hall to the Forge."),
-      ("nudge Finn", "{could_come} Finn carries Ada from the Pond\nto the Forge."),
-      ("nudge Ada", "{no_step} Ada."),
-    ])
-  })
+  expect reply(["nudge Finn"], case) == "{could_come} Finn walks from the Lodge to\nthe Pond."
+  expect_dialog(case, story, [
+    ("nudge Ada", "{could_come} Ada steps back from the Yew to\nthe Pond."),
+    ("Ada backs to Pond", "  5. Ada steps back from the Yew to the Pond."),
+    ("Finn walks to Pond", "  6. Finn walks from the Lodge to the Pond."),
+    ("Edith walks to Forge", "  7. Edith walks from the Hall to the Forge."),
+    ("nudge Finn", "{could_come} Finn carries Ada from the Pond\nto the Forge."),
+    ("nudge Ada", "{no_step} Ada."),
+  ])
 }
 
 test "a walker who has come full circle isn't nudged backward around it" {
+  case = easy(3)
   story = "Cora walks to Yew, X\nAda walks to Gate, Dairy\nAda carries Finn to Mill"
-  expect reply_after(story, "nudge Ada", 3) == "{no_step} Ada."
+  expect reply([story, "nudge Ada"], case) == "{no_step} Ada."
 
   // Once she has set out on that lap, she's helped to finish it.
-  expect reply_after("{story}\nAda backs to Dairy, Gate", "nudge Ada", 3)
+  expect reply([story, "Ada backs to Dairy, Gate", "nudge Ada"], case)
     == "{could_come} Ada steps back from the Gate to\nthe Mill."
 }
 
 // Gate→Dairy lies on top of Cora's first stretch, which this story hasn't told yet.
 test "a lap backward is offered where the crossings call for one" {
-  expect reply_after("Ada walks to Gate, Dairy\nAda carries Finn to Mill", "nudge Ada", 3)
+  expect reply(["Ada walks to Gate, Dairy", "Ada carries Finn to Mill", "nudge Ada"], easy(3))
     == "{could_come} Ada steps back from the Mill to\nthe Dairy."
 }
 
 test "Edith and Finn aren't nudged to carry each other round and round" {
   set_time_limit(120s)
-  var game = Game.new(generate(CaseId { level: :hard, number: 115 }))
+  case = hard(115)
   story = "Edith walks to Mill\nEdith carries Finn to Hall\nFinn carries Edith to Cairn"
-  for line in story.lines() { _ = game.respond(line) }
-  expect game.respond("nudge Edith") == "{no_step} Edith."
-  expect game.respond("nudge Finn") == "{could_come} Finn walks from the Cairn to\nthe Mill."
-  _ = game.respond("Finn walks to Mill")
-  expect game.respond("nudge Finn") == "{no_step} Finn."
-  expect game.respond("nudge Cora") == "{could_come} Cora walks from the Hall to the\nWell."
+  expect reply([story, "nudge Edith"], case) == "{no_step} Edith."
+  expect reply([story, "nudge Finn"], case)
+    == "{could_come} Finn walks from the Cairn to\nthe Mill."
+
+  later = "{story}\nFinn walks to Mill"
+  expect reply([later, "nudge Finn"], case) == "{no_step} Finn."
+  expect reply([later, "nudge Cora"], case) == "{could_come} Cora walks from the Hall to the\nWell."
 }
 
 test "a walker whose route is complete has no step to offer" {
+  case = easy(34)
   story = """
     Edith walks to Cairn
     Ada walks to Stile, X
@@ -536,11 +496,12 @@ test "a walker whose route is complete has no step to offer" {
     Edith carries Finn to Stile
     Edith walks to Forge
     """
-  expect reply_after(story, "nudge Edith", 34) == "{no_step} Edith."
-  expect reply_after(story, "nudge Ada", 34) == "{could_come} Ada steps back from X to the\nStile."
+  expect reply([story, "nudge Edith"], case) == "{no_step} Edith."
+  expect reply([story, "nudge Ada"], case) == "{could_come} Ada steps back from X to the\nStile."
 }
 
 test "someone who is only carried from here on has no step, until the player takes a longer way" {
+  case = easy(82)
   story = """
     Cora walks to Well
     Bram walks to Pond
@@ -550,14 +511,14 @@ test "someone who is only carried from here on has no step, until the player tak
     Finn walks to Well
     Cora walks to X
     """
-  expect reply_after(story, "nudge Cora", 82) == "{no_step} Cora."
-  expect reply_after(story, "nudge Bram", 82) == "{no_step} Bram."
-  expect reply_after(story, "nudge Finn", 82) == "{could_come} Finn walks from the Well to X."
+  expect reply([story, "nudge Cora"], case) == "{no_step} Cora."
+  expect reply([story, "nudge Bram"], case) == "{no_step} Bram."
+  expect reply([story, "nudge Finn"], case) == "{could_come} Finn walks from the Well to X."
 
   longer = "{story}\nCora backs to Pond"
-  expect reply_after(longer, "nudge Cora", 82)
+  expect reply([longer, "nudge Cora"], case)
     == "{could_come} Cora steps back from the Pond\nto the Well."
-  expect reply_after(longer, "nudge Bram", 82) == "{no_step} Bram."
+  expect reply([longer, "nudge Bram"], case) == "{no_step} Bram."
 }
 
 test "a turn is refused however it's spelled, and other sentences stay backward" with scenarios {
@@ -567,23 +528,21 @@ test "a turn is refused however it's spelled, and other sentences stay backward"
     """
   way_home =
     "  3. Finn steps back from X to the Gate.\n  4. Finn steps back from the Gate to the Hall."
-  scenarios.run(main, autostart: false, () => {
-    expect_replies("--case 11", "Finn walks to Gate", [
-      ("Finn walks to X and then backward", refusal),
-      ("Finn walks to X, then backwards", refusal),
-      ("Finn walks Gate→X and then backward", refusal),
-      ("Finn walks to X, then back, to the Gate backward", refusal),
-      ("Finn carries Edith to X and, backward", refusal),
-      ("after 1 Finn walks to X and backward", refusal),
-      ("before 1 Finn walks to X and backward", refusal),
-      ("Finn walks to the Hall, backward", "  2. Finn steps back from the Gate to the Hall."),
-      ("undo", reply_after("Finn walks to Gate")),
-      ("Finn walks to X", "  2. Finn walks from the Gate to X."),
-      ("Finn backs to the Gate and back to the Hall", way_home),
-      ("undo", reply_after("Finn walks to Gate, X")),
-      ("Finn walks to the Gate backward, and then to the Hall backward", way_home),
-    ])
-  })
+  expect_dialog(easy(11), "Finn walks to Gate", [
+    ("Finn walks to X and then backward", refusal),
+    ("Finn walks to X, then backwards", refusal),
+    ("Finn walks Gate→X and then backward", refusal),
+    ("Finn walks to X, then back, to the Gate backward", refusal),
+    ("Finn carries Edith to X and, backward", refusal),
+    ("after 1 Finn walks to X and backward", refusal),
+    ("before 1 Finn walks to X and backward", refusal),
+    ("Finn walks to the Hall, backward", "  2. Finn steps back from the Gate to the Hall."),
+    ("undo", as_told("Finn walks to Gate")),
+    ("Finn walks to X", "  2. Finn walks from the Gate to X."),
+    ("Finn backs to the Gate and back to the Hall", way_home),
+    ("undo", as_told("Finn walks to Gate, X")),
+    ("Finn walks to the Gate backward, and then to the Hall backward", way_home),
+  ])
 }
 
 test "a sentence that can't be read as going one way says why" with scenarios {
@@ -595,25 +554,23 @@ test "a sentence that can't be read as going one way says why" with scenarios {
     To step backward, name each stretch by itself, as in "Ada backs Oak→X,
     Inn→Oak", or use no arrows, as in "Ada backs to Oak, Inn".
     """
-  scenarios.run(main, autostart: false, () => {
-    expect_dialog(:easy, 11, [
-      ("Finn walks to Gate", "  1. Finn walks from the Hall to the Gate."),
-      ("Finn walks to X, back to the Gate", turn),
-      ("Finn walks Gate→X, back Gate→X", turn),
-      ("Finn backs to the Hall and back", turn),
-      (
-        "Finn walks to X and back to the Mill",
-        "There's no \"mill\" on this map. It has Barn, Forge, Gate, Hall, Well and X.",
-      ),
-      ("Finn backs X→Gate→Hall", arrows),
-      (
-        "Finn walks to the Gate and back to the Hall",
-        "  2. Finn steps back from the Gate to the Hall.",
-      ),
-      (
-        "Finn walks from X to the Gate backward, to the Hall backward",
-        "  3. Finn steps back from X to the Gate.\n  4. Finn steps back from the Gate to the Hall.",
-      ),
-    ])
-  })
+  expect_dialog(easy(11), turns: [
+    ("Finn walks to Gate", "  1. Finn walks from the Hall to the Gate."),
+    ("Finn walks to X, back to the Gate", turn),
+    ("Finn walks Gate→X, back Gate→X", turn),
+    ("Finn backs to the Hall and back", turn),
+    (
+      "Finn walks to X and back to the Mill",
+      "There's no \"mill\" on this map. It has Barn, Forge, Gate, Hall, Well and X.",
+    ),
+    ("Finn backs X→Gate→Hall", arrows),
+    (
+      "Finn walks to the Gate and back to the Hall",
+      "  2. Finn steps back from the Gate to the Hall.",
+    ),
+    (
+      "Finn walks from X to the Gate backward, to the Hall backward",
+      "  3. Finn steps back from X to the Gate.\n  4. Finn steps back from the Gate to the Hall.",
+    ),
+  ])
 }
