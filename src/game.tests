@@ -1,7 +1,7 @@
 import random
 import ./generator { CaseId }
 import ./map_reader { expect_map_shows }
-import ./playing { easy, play, reply }
+import ./playing { could_come, easy, hard, no_step, play, reply }
 import ./samples { ada, bram, elopement, elopement_case, elopement_snow, line, walks }
 import ./story { Gait, Step }
 import ./telling { tell }
@@ -250,6 +250,56 @@ test "order never rules out the start of a true story" {
   expect clashes > 0
 }
 
+test "order names two crossings that can't both be kept" {
+  story = """
+    Ada walks to Pond, Yew, X
+    Ada backs to Yew, Pond
+    Edith walks to Forge
+    Edith carries Ada to Lodge
+    Edith carries Finn back to Forge
+    Finn walks from Lodge to Pond
+    Finn carries Ada to Forge
+    Finn backs to Pond, Lodge
+    """
+  expect reply([story, "order"], easy(36)) == """
+    No order of these steps fits the crossings:
+      - Pond→Forge lies on top of Hall→Forge, so step 11 must follow step 6.
+      - Hall→Forge lies on top of Lodge→Pond, so step 6 must follow step 12.
+    If you have a backward step still to tell, that may mend this.
+    """
+}
+
+test "order solves a hard case that was told person by person" {
+  story = """
+    Ada walks from Hall to Gate, Mill
+    Ada carries Bram from Mill to Yew
+    Ada walks from Yew to Lodge
+    Bram walks from Dairy to Well, Stile
+    Bram carries Edith back from Stile to Well, Dairy
+    Bram walks from Dairy to Stile, Mill
+    Bram carries Finn from Mill to Forge
+    Bram walks from Forge to Well
+    Bram backs from Well to Forge, Mill
+    Bram walks from Yew to Hall
+    Edith walks from Forge to Stile, X
+    Edith backs from X to Stile
+    """
+  case = hard(365)
+  by_hand = reply([story, "move 16-18 after 6", "move 3-4 before 18"], case)
+  [.., ordered, verdict] = play([story, "order", "submit"], case).replies else panic("both reply")
+  expect ordered == by_hand and verdict.starts_with("SOLVED.")
+}
+
+test "order takes 40 steps, and no more" {
+  case = easy(11)
+  story = "Finn walks to {"Gate, X, ".repeat(20)} Gate"
+  expect reply([story, "order"], case) == "I can only order a story of up to 40 steps."
+  expect reply([story, "order", "erase 41", "order"], case) == """
+    No order makes every step possible. At best, it gets stuck here:
+      4. Finn walks from the Gate to X.
+    """
+}
+
 test "a sketch names the prints that it can't draw" {
   expect reply(["ada walks mill", "sketch"]).contains("It also leaves Inn→Mill")
 }
@@ -361,6 +411,79 @@ test "a nudge leaves the story, undo and the next hint as they were" {
   asked = each("nudge", "nudge ada", "nudge bram", "nudge cora")
   next = each("story", "undo", "hint")
   expect reply(told + [asked, next]) == reply(told + [next])
+}
+
+test "a carry is offered for the carrier, and not for the one who's carried" {
+  case = easy(11)
+  story = "Edith walks to Well, Barn"
+  expect reply([story, "nudge Edith"], case)
+    == "{could_come} Edith carries Bram from the\nBarn to the Forge."
+  expect reply([story, "nudge Bram"], case) == "{no_step} Bram."
+  expect reply([story, "Finn walks to Gate, X", "Finn backs to Gate", "nudge Finn"], case)
+    == "{no_step} Finn."
+}
+
+test "a walker who has come full circle isn't nudged backward around it" {
+  case = easy(3)
+  story = "Cora walks to Yew, X\nAda walks to Gate, Dairy\nAda carries Finn to Mill"
+  expect reply([story, "nudge Ada"], case) == "{no_step} Ada."
+
+  // Once she has set out on that lap, she's helped to finish it.
+  expect reply([story, "Ada backs to Dairy, Gate", "nudge Ada"], case)
+    == "{could_come} Ada steps back from the Gate to\nthe Mill."
+}
+
+// Gate→Dairy lies on top of Cora's first stretch, which this story hasn't told yet.
+test "a lap backward is offered where the crossings call for one" {
+  expect reply(["Ada walks to Gate, Dairy", "Ada carries Finn to Mill", "nudge Ada"], easy(3))
+    == "{could_come} Ada steps back from the Mill to\nthe Dairy."
+}
+
+test "Edith and Finn aren't nudged to carry each other round and round" {
+  set_time_limit(120s)
+  case = hard(115)
+  story = "Edith walks to Mill\nEdith carries Finn to Hall\nFinn carries Edith to Cairn"
+  expect reply([story, "nudge Edith"], case) == "{no_step} Edith."
+  expect reply([story, "nudge Finn"], case)
+    == "{could_come} Finn walks from the Cairn to\nthe Mill."
+
+  later = "{story}\nFinn walks to Mill"
+  expect reply([later, "nudge Finn"], case) == "{no_step} Finn."
+  expect reply([later, "nudge Cora"], case) == "{could_come} Cora walks from the Hall to the\nWell."
+}
+
+test "a walker whose route is complete has no step to offer" {
+  case = easy(34)
+  story = """
+    Edith walks to Cairn
+    Ada walks to Stile, X
+    Edith walks to Lodge
+    Edith carries Finn to Stile
+    Edith walks to Forge
+    """
+  expect reply([story, "nudge Edith"], case) == "{no_step} Edith."
+  expect reply([story, "nudge Ada"], case) == "{could_come} Ada steps back from X to the\nStile."
+}
+
+test "someone who is only carried from here on has no step, until the player takes a longer way" {
+  case = easy(82)
+  story = """
+    Cora walks to Well
+    Bram walks to Pond
+    Cora walks to Pond
+    Bram walks to Mill
+    Bram carries Finn to Barn
+    Finn walks to Well
+    Cora walks to X
+    """
+  expect reply([story, "nudge Cora"], case) == "{no_step} Cora."
+  expect reply([story, "nudge Bram"], case) == "{no_step} Bram."
+  expect reply([story, "nudge Finn"], case) == "{could_come} Finn walks from the Well to X."
+
+  longer = "{story}\nCora backs to Pond"
+  expect reply([longer, "nudge Cora"], case)
+    == "{could_come} Cora steps back from the Pond\nto the Well."
+  expect reply([longer, "nudge Bram"], case) == "{no_step} Bram."
 }
 
 const vocabulary = "ada bram a b walks backs carries back from to oak x mill inn well 1 2 1-2 0 "

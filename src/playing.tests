@@ -28,3 +28,7 @@ pub fn play(texts: [Str], take case: Case? = none) -> Played {
 pub fn reply(texts: [Str], take case: Case? = none) -> Text {
   play(texts, case).replies.last() else panic("only a blank line has no reply")
 }
+
+// How a nudge begins when the story is sound so far.
+pub const could_come = "Nothing is wrong so far. This could come next:"
+pub const no_step = "Nothing is wrong so far, but I have no step to offer for"
