@@ -3,6 +3,53 @@ import server/scenarios { CommandResult, run_command }
 import ./generator { Case }
 import ./playing { could_come, easy, medium, no_step, play, reply }
 
+fn opening_of(number: u32) -> Text { Game.new(easy(number)).opening() }
+
+// Tells the story, and then expects just these replies to the lines that follow it.
+fn expect_dialog(case: Case, story: Str = "", turns: [(Str, Text)]) {
+  var input = "{story}\n", stdout = "{Game.new(case).opening()}\n\n"
+  for page in play([story], case).replies { stdout.add("{page}\n\n") }
+  for (line, page) in turns {
+    input.add("{line}\n")
+    stdout.add("{page}\n\n")
+  }
+
+  arguments = "--level {case.id.level} --case {case.id.number}"
+  scenarios.run(main, autostart: false, () => {
+    expect run_command(arguments, input: input) == CommandResult { stdout }
+  })
+}
+
+// What `story` prints in case 11 once the story has been told in just this order.
+fn as_told(story: Str) -> Text { reply([story, "story"], easy(11)) }
+
+// What `story` prints in case 11 when only Finn has moved.
+fn finns_story(steps: Str, route: Str) -> Text {
+  "{steps}\n\nRoutes (> walking, < stepping back, = carried):\n"
+    + "  Bram:  Barn\n  Edith: Forge\n  Finn:  {route}"
+}
+
+const finns_way_out =
+  "  1. Finn walks from the Hall to the Gate.\n  2. Finn walks from the Gate to X."
+
+const ediths_route = """
+  Edith walks to Well, Barn
+  Edith carries Bram to Forge
+  Edith walks to Gate
+  Edith carries Finn back to Forge
+  """
+
+const finn_is_found = """
+  SOLVED. Your story leaves this very snow, print for print.
+
+  You knock at the Forge, and there is Finn, sooty to the elbows, and putting
+  the last shine on a wedding ring.
+
+  Type "new" for another case, or "new medium" or "new hard".
+  """
+
+// ---- Starting and stopping ----
+
 test "a game opens, answers each line, and stops at quit or the end of its input" with scenarios {
   opening = opening_of(5)
   scenarios.run(main, autostart: false, () => {
@@ -43,120 +90,7 @@ test "the story in README.md solves case 11" with scenarios {
   })
 }
 
-fn opening_of(number: u32) -> Text { Game.new(easy(number)).opening() }
-
-// Tells the story, and then expects just these replies to the lines that follow it.
-fn expect_dialog(case: Case, story: Str = "", turns: [(Str, Text)]) {
-  var input = "{story}\n", stdout = "{Game.new(case).opening()}\n\n"
-  for page in play([story], case).replies { stdout.add("{page}\n\n") }
-  for (line, page) in turns {
-    input.add("{line}\n")
-    stdout.add("{page}\n\n")
-  }
-
-  arguments = "--level {case.id.level} --case {case.id.number}"
-  scenarios.run(main, autostart: false, () => {
-    expect run_command(arguments, input: input) == CommandResult { stdout }
-  })
-}
-
-// What `story` prints in case 11 once the story has been told in just this order.
-fn as_told(story: Str) -> Text { reply([story, "story"], easy(11)) }
-
-const finns_way_out =
-  "  1. Finn walks from the Hall to the Gate.\n  2. Finn walks from the Gate to X."
-
-// What `story` prints in case 11 when only Finn has moved.
-fn finns_story(steps: Str, route: Str) -> Text {
-  "{steps}\n\nRoutes (> walking, < stepping back, = carried):\n"
-    + "  Bram:  Barn\n  Edith: Forge\n  Finn:  {route}"
-}
-
-test "undo returns to a case with its story, its earlier versions and its hints" with scenarios {
-  back = "  3. Finn steps back from X to the Gate."
-  hint = "  - Somebody must have stepped backward in the prints on"
-  story = finns_story("{finns_way_out}\n{back}", "Hall > Gate > X < Gate")
-  expect_dialog(easy(11), turns: [
-    ("Finn walks to Gate, X", finns_way_out),
-    ("Finn backs to Gate", back),
-    ("hint", "{hint} Gate→X."),
-    ("new", opening_of(12)),
-    ("undo", "{opening_of(11)}\n\n{story}"),
-    ("hint", "{hint} Gate→X.\n{hint} Forge→Gate."),
-    ("undo", finns_story(finns_way_out, "Hall > Gate > X")),
-    ("undo", "Your story is empty."),
-    ("undo", "There's nothing to undo."),
-  ])
-}
-
-test "undo counts a new that reopened the case, and not one that was refused" with scenarios {
-  step = "  1. Finn walks from the Hall to the Gate."
-  expect_dialog(easy(11), turns: [
-    ("Finn walks to Gate", step),
-    ("new 11", opening_of(11)),
-    ("new", opening_of(12)),
-    ("Dov walks to Oak", "  1. Dov walks from the Barn to the Oak."),
-    ("new impossible", "A case is easy, medium or hard, with a number from 0 to 4294967295."),
-    ("undo", "Your story is empty."),
-    ("undo", "{opening_of(11)}\n\nYour story is empty."),
-    ("undo", "{opening_of(11)}\n\n{finns_story(step, "Hall > Gate")}"),
-  ])
-}
-
-test "new with two numbers or two levels is refused, and leaves the case open" with scenarios {
-  refusal = "A case is easy, medium or hard, with a number from 0 to 4294967295."
-  expect_dialog(easy(11), "Finn walks to Gate", [
-    ("new 12,345", refusal),
-    ("new hard 1,000", refusal),
-    ("new hard 12 345", refusal),
-    ("new 5 5", refusal),
-    ("new easy hard", refusal),
-    ("story", as_told("Finn walks to Gate")),
-    ("new easy, 5", opening_of(5)),
-  ])
-}
-
-test "each stretch that's named is one step, wherever the walker is" with scenarios {
-  expect_dialog(easy(11), turns: [
-    ("Edith walks Well→Barn", "  1. Edith walks from the Well to the Barn."),
-    (
-      "Finn backs Gate→X, Hall→Gate",
-      "  2. Finn steps back from X to the Gate.\n  3. Finn steps back from the Gate to the Hall.",
-    ),
-    ("Finn backs X→Gate", "  4. Finn steps back from X to the Gate."),
-    ("Bram backs Hall→Well", "  5. Bram steps back from the Hall to the Well."),
-    ("Bram walks X→Gate", "  6. Bram walks from X to the Gate."),
-    ("clear", "Your story is empty."),
-    ("Finn walks Hall→Gate→X", finns_way_out),
-  ])
-}
-
-const finn_is_found = """
-  SOLVED. Your story leaves this very snow, print for print.
-
-  You knock at the Forge, and there is Finn, sooty to the elbows, and putting
-  the last shine on a wedding ring.
-
-  Type "new" for another case, or "new medium" or "new hard".
-  """
-
-test "case 11 can be solved by naming its stretches" with scenarios {
-  expect_dialog(easy(11), turns: [
-    ("Finn walks Hall→Gate, Gate→X", finns_way_out),
-    ("Finn backs Gate→X", "  3. Finn steps back from X to the Gate."),
-    (
-      "Edith walks Forge→Well, then Well→Barn",
-      "  4. Edith walks from the Forge to the Well.\n  5. Edith walks from the Well to the Barn.",
-    ),
-    ("Edith carries Bram Barn→Forge", "  6. Edith carries Bram from the Barn to the Forge."),
-    ("Edith walks Forge→Gate", "  7. Edith walks from the Forge to the Gate."),
-    (
-      "Edith carries Finn back Forge→Gate",
-      "  8. Edith carries Finn back from the Gate to the Forge.",
-    ),
-    ("submit", finn_is_found),
-  ])
-}
+// ---- What's printed ----
 
 test "a wide route in the solution is broken before a sign" with scenarios {
   routes = """
@@ -205,12 +139,96 @@ test "a wide row of tracks is broken after a comma" with scenarios {
   expect_dialog(medium(17), turns: [("tracks", rows)])
 }
 
-const ediths_route = """
-  Edith walks to Well, Barn
-  Edith carries Bram to Forge
-  Edith walks to Gate
-  Edith carries Finn back to Forge
-  """
+// ---- Sentences ----
+
+test "each stretch that's named is one step, wherever the walker is" with scenarios {
+  expect_dialog(easy(11), turns: [
+    ("Edith walks Well→Barn", "  1. Edith walks from the Well to the Barn."),
+    (
+      "Finn backs Gate→X, Hall→Gate",
+      "  2. Finn steps back from X to the Gate.\n  3. Finn steps back from the Gate to the Hall.",
+    ),
+    ("Finn backs X→Gate", "  4. Finn steps back from X to the Gate."),
+    ("Bram backs Hall→Well", "  5. Bram steps back from the Hall to the Well."),
+    ("Bram walks X→Gate", "  6. Bram walks from X to the Gate."),
+    ("clear", "Your story is empty."),
+    ("Finn walks Hall→Gate→X", finns_way_out),
+  ])
+}
+
+test "case 11 can be solved by naming its stretches" with scenarios {
+  expect_dialog(easy(11), turns: [
+    ("Finn walks Hall→Gate, Gate→X", finns_way_out),
+    ("Finn backs Gate→X", "  3. Finn steps back from X to the Gate."),
+    (
+      "Edith walks Forge→Well, then Well→Barn",
+      "  4. Edith walks from the Forge to the Well.\n  5. Edith walks from the Well to the Barn.",
+    ),
+    ("Edith carries Bram Barn→Forge", "  6. Edith carries Bram from the Barn to the Forge."),
+    ("Edith walks Forge→Gate", "  7. Edith walks from the Forge to the Gate."),
+    (
+      "Edith carries Finn back Forge→Gate",
+      "  8. Edith carries Finn back from the Gate to the Forge.",
+    ),
+    ("submit", finn_is_found),
+  ])
+}
+
+test "a turn is refused however it's spelled, and other sentences stay backward" with scenarios {
+  refusal = """
+    A sentence goes all forward or all backward. Tell the way back on a line of
+    its own, as in "Ada backs to Oak".
+    """
+  way_home =
+    "  3. Finn steps back from X to the Gate.\n  4. Finn steps back from the Gate to the Hall."
+  expect_dialog(easy(11), "Finn walks to Gate", [
+    ("Finn walks to X and then backward", refusal),
+    ("Finn walks to X, then backwards", refusal),
+    ("Finn walks Gate→X and then backward", refusal),
+    ("Finn walks to X, then back, to the Gate backward", refusal),
+    ("Finn carries Edith to X and, backward", refusal),
+    ("after 1 Finn walks to X and backward", refusal),
+    ("before 1 Finn walks to X and backward", refusal),
+    ("Finn walks to the Hall, backward", "  2. Finn steps back from the Gate to the Hall."),
+    ("undo", as_told("Finn walks to Gate")),
+    ("Finn walks to X", "  2. Finn walks from the Gate to X."),
+    ("Finn backs to the Gate and back to the Hall", way_home),
+    ("undo", as_told("Finn walks to Gate, X")),
+    ("Finn walks to the Gate backward, and then to the Hall backward", way_home),
+  ])
+}
+
+test "a sentence that can't be read as going one way says why" with scenarios {
+  turn = """
+    A sentence goes all forward or all backward. Tell the way back on a line of
+    its own, as in "Ada backs to Oak".
+    """
+  arrows = """
+    To step backward, name each stretch by itself, as in "Ada backs Oak→X,
+    Inn→Oak", or use no arrows, as in "Ada backs to Oak, Inn".
+    """
+  expect_dialog(easy(11), turns: [
+    ("Finn walks to Gate", "  1. Finn walks from the Hall to the Gate."),
+    ("Finn walks to X, back to the Gate", turn),
+    ("Finn walks Gate→X, back Gate→X", turn),
+    ("Finn backs to the Hall and back", turn),
+    (
+      "Finn walks to X and back to the Mill",
+      "There's no \"mill\" on this map. It has Barn, Forge, Gate, Hall, Well and X.",
+    ),
+    ("Finn backs X→Gate→Hall", arrows),
+    (
+      "Finn walks to the Gate and back to the Hall",
+      "  2. Finn steps back from the Gate to the Hall.",
+    ),
+    (
+      "Finn walks from X to the Gate backward, to the Hall backward",
+      "  3. Finn steps back from X to the Gate.\n  4. Finn steps back from the Gate to the Hall.",
+    ),
+  ])
+}
+
+// ---- Revising the story ----
 
 test "erasing a walker keeps the steps in which they're carried" with scenarios {
   story = "Finn walks to Gate, X\n{ediths_route}"
@@ -244,6 +262,8 @@ test "steps can be put in before or after others" with scenarios {
     ("undo", halfway),
   ])
 }
+
+// ---- Order ----
 
 test "order interleaves routes that were told one at a time" with scenarios {
   story = "{ediths_route}\nFinn walks from Hall to Gate, X\nFinn backs to Gate"
@@ -321,6 +341,8 @@ test "order shows where an impossible story gets stuck, and leaves it alone" wit
   expect_dialog(easy(11), story, [("order", stuck), ("story", as_told(story))])
 }
 
+// ---- Hints and nudges ----
+
 test "a nudge about Finn follows his route, where a plain one tells of Edith" with scenarios {
   expect_dialog(easy(11), turns: [
     ("nudge", "{could_come} Edith walks from the Forge to\nthe Well."),
@@ -395,56 +417,48 @@ test "nudges follow the missing walker until she's picked up" with scenarios {
   ])
 }
 
-test "a turn is refused however it's spelled, and other sentences stay backward" with scenarios {
-  refusal = """
-    A sentence goes all forward or all backward. Tell the way back on a line of
-    its own, as in "Ada backs to Oak".
-    """
-  way_home =
-    "  3. Finn steps back from X to the Gate.\n  4. Finn steps back from the Gate to the Hall."
+// ---- New and undo ----
+
+test "new with two numbers or two levels is refused, and leaves the case open" with scenarios {
+  refusal = "A case is easy, medium or hard, with a number from 0 to 4294967295."
   expect_dialog(easy(11), "Finn walks to Gate", [
-    ("Finn walks to X and then backward", refusal),
-    ("Finn walks to X, then backwards", refusal),
-    ("Finn walks Gate→X and then backward", refusal),
-    ("Finn walks to X, then back, to the Gate backward", refusal),
-    ("Finn carries Edith to X and, backward", refusal),
-    ("after 1 Finn walks to X and backward", refusal),
-    ("before 1 Finn walks to X and backward", refusal),
-    ("Finn walks to the Hall, backward", "  2. Finn steps back from the Gate to the Hall."),
-    ("undo", as_told("Finn walks to Gate")),
-    ("Finn walks to X", "  2. Finn walks from the Gate to X."),
-    ("Finn backs to the Gate and back to the Hall", way_home),
-    ("undo", as_told("Finn walks to Gate, X")),
-    ("Finn walks to the Gate backward, and then to the Hall backward", way_home),
+    ("new 12,345", refusal),
+    ("new hard 1,000", refusal),
+    ("new hard 12 345", refusal),
+    ("new 5 5", refusal),
+    ("new easy hard", refusal),
+    ("story", as_told("Finn walks to Gate")),
+    ("new easy, 5", opening_of(5)),
   ])
 }
 
-test "a sentence that can't be read as going one way says why" with scenarios {
-  turn = """
-    A sentence goes all forward or all backward. Tell the way back on a line of
-    its own, as in "Ada backs to Oak".
-    """
-  arrows = """
-    To step backward, name each stretch by itself, as in "Ada backs Oak→X,
-    Inn→Oak", or use no arrows, as in "Ada backs to Oak, Inn".
-    """
+test "undo returns to a case with its story, its earlier versions and its hints" with scenarios {
+  back = "  3. Finn steps back from X to the Gate."
+  hint = "  - Somebody must have stepped backward in the prints on"
+  story = finns_story("{finns_way_out}\n{back}", "Hall > Gate > X < Gate")
   expect_dialog(easy(11), turns: [
-    ("Finn walks to Gate", "  1. Finn walks from the Hall to the Gate."),
-    ("Finn walks to X, back to the Gate", turn),
-    ("Finn walks Gate→X, back Gate→X", turn),
-    ("Finn backs to the Hall and back", turn),
-    (
-      "Finn walks to X and back to the Mill",
-      "There's no \"mill\" on this map. It has Barn, Forge, Gate, Hall, Well and X.",
-    ),
-    ("Finn backs X→Gate→Hall", arrows),
-    (
-      "Finn walks to the Gate and back to the Hall",
-      "  2. Finn steps back from the Gate to the Hall.",
-    ),
-    (
-      "Finn walks from X to the Gate backward, to the Hall backward",
-      "  3. Finn steps back from X to the Gate.\n  4. Finn steps back from the Gate to the Hall.",
-    ),
+    ("Finn walks to Gate, X", finns_way_out),
+    ("Finn backs to Gate", back),
+    ("hint", "{hint} Gate→X."),
+    ("new", opening_of(12)),
+    ("undo", "{opening_of(11)}\n\n{story}"),
+    ("hint", "{hint} Gate→X.\n{hint} Forge→Gate."),
+    ("undo", finns_story(finns_way_out, "Hall > Gate > X")),
+    ("undo", "Your story is empty."),
+    ("undo", "There's nothing to undo."),
+  ])
+}
+
+test "undo counts a new that reopened the case, and not one that was refused" with scenarios {
+  step = "  1. Finn walks from the Hall to the Gate."
+  expect_dialog(easy(11), turns: [
+    ("Finn walks to Gate", step),
+    ("new 11", opening_of(11)),
+    ("new", opening_of(12)),
+    ("Dov walks to Oak", "  1. Dov walks from the Barn to the Oak."),
+    ("new impossible", "A case is easy, medium or hard, with a number from 0 to 4294967295."),
+    ("undo", "Your story is empty."),
+    ("undo", "{opening_of(11)}\n\nYour story is empty."),
+    ("undo", "{opening_of(11)}\n\n{finns_story(step, "Hall > Gate")}"),
   ])
 }
