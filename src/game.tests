@@ -1,3 +1,4 @@
+// These tests type lines into a game, without main. Unless they name a case, it's the elopement.
 import random
 import ./generator { CaseId }
 import ./map_reader { expect_map_shows }
@@ -6,6 +7,39 @@ import ./samples { ada, bram, elopement, elopement_case, elopement_snow, line, w
 import ./story { Gait, Step }
 import ./telling { tell }
 import ./village { Place }
+
+// ---- Any line ----
+
+test "mistakes are explained" {
+  expect reply(["dance"]) == "I didn't follow that. Type \"help\" to see what you can say."
+  expect reply(["map 3"]) == "Nobody here wears size \"3\"."
+  expect reply(["look"]) == "Look at one place, or name the two ends of a stretch."
+  expect reply([each("new -1", "new 4294967296", "new tricky")])
+    == "A case is easy, medium or hard, with a number from 0 to 4294967295."
+  expect reply([each("erase", "move 3")]) == "Say \"erase 2\" or \"move 3-4 before 1\"."
+  expect play([" "]).replies == []
+}
+
+const vocabulary = "ada bram a b walks backs carries back from to oak x mill inn well 1 2 1-2 0 "
+  + "before after erase move undo clear look map nudge é"
+
+test "no line breaks the game" {
+  var game = Game.new(elopement_case()), rng = random.new(1)
+  known = vocabulary.words().list()
+  for _ in 0..2000 {
+    start = rng.choice(["", "", "ada walks ", "b c a ", "move 1 ", "after 1 a w "]) else ""
+    _ = game.respond(start + rng.sample(known, rng.below(4)).join(" "))
+    expect game.respond(rng.choice(["submit", "sketch", "nudge", "story", "order"]) else "")
+      is not none
+  }
+}
+
+test "pages fit in 80 columns" {
+  page = reply([each("help", "rules", "case", "map", "tracks")])
+  expect page.lines().size > 3 and page.lines().all(line => line.char_count() <= 80)
+}
+
+// ---- Looking at the snow ----
 
 test "the map shows the case's snow, or one size of it" {
   expect_map_shows(reply(["map"]).trim_suffix(legend), elopement_snow())
@@ -25,23 +59,7 @@ test "in and for aren't taken for the Inn and the Forge" {
   expect reply(["Bram walks in to the Mill", "story"]) == "Your story is empty."
 }
 
-test "mistakes are explained" {
-  expect reply(["dance"]) == "I didn't follow that. Type \"help\" to see what you can say."
-  expect reply(["map 3"]) == "Nobody here wears size \"3\"."
-  expect reply(["look"]) == "Look at one place, or name the two ends of a stretch."
-  expect reply([each("new -1", "new 4294967296", "new tricky")])
-    == "A case is easy, medium or hard, with a number from 0 to 4294967295."
-  expect reply([each("erase", "move 3")]) == "Say \"erase 2\" or \"move 3-4 before 1\"."
-  expect play([" "]).replies == []
-}
-
-test "routes can be told one at a time, and then put in order" {
-  routes = ["ada walks oak x", "ada backs oak", "bram walks well oak", "bram carries ada to mill"]
-  expect reply(routes + [each("move 3 after 5", "move 4-5 before 3")])
-    == tell_all(elopement(), [ada, bram])
-  expect reply(routes + ["erase 3-6"]) == tell_all(elopement()[..2], [ada, bram])
-  expect reply(routes + ["clear", "undo"]) == reply(routes + ["story"])
-}
+// ---- Sentences ----
 
 // The places on the elopement's map.
 type Spot = Place where it is :inn | :oak | :x | :forge | :well | :mill
@@ -99,6 +117,16 @@ test "any other arrow is passed over going forward, and refused going backward" 
   verb = each("walks", "carries Ada")
   expect reply(["Bram {verb} {route}"]) == reply(["Bram {verb} {route.replace("→", " ")}"])
   expect reply(["Bram {verb} back {route}", "story"]) == "Your story is empty."
+}
+
+// ---- Revising the story ----
+
+test "routes can be told one at a time, and then put in order" {
+  routes = ["ada walks oak x", "ada backs oak", "bram walks well oak", "bram carries ada to mill"]
+  expect reply(routes + [each("move 3 after 5", "move 4-5 before 3")])
+    == tell_all(elopement(), [ada, bram])
+  expect reply(routes + ["erase 3-6"]) == tell_all(elopement()[..2], [ada, bram])
+  expect reply(routes + ["clear", "undo"]) == reply(routes + ["story"])
 }
 
 type Number = Int where 1 <= it <= 7
@@ -160,11 +188,6 @@ test "typed revisions agree with a plain list of drafts" (changes: List<Edit>) {
   }
 }
 
-test "undo passes over a revision that changed nothing" {
-  expect reply([each("story", "clear"), "undo"]) == "There's nothing to undo."
-  expect reply(["ada walks oak x", "move 1 before 2", "undo"]) == "Your story is empty."
-}
-
 test "erase takes the start of one name in this case, and reads all else as steps" {
   told = "ada walks oak x"
   expect reply([told, each("erase a", "erase Ad", "ERASE ADA.")]) == "Your story is empty."
@@ -173,6 +196,13 @@ test "erase takes the start of one name in this case, and reads all else as step
     expect reply([told, "erase {word}"])
       == "I can't find \"{word}\" in your story, which has 2 steps."
   }
+}
+
+test "only steps that exist can be revised" {
+  word = each("0", "3", "2-1", "1-3", "-1", "one")
+  revision = each("erase {word}", "move 1 after {word}", "before {word}", "after {word} cora walks")
+  expect reply(["ada walks oak x", revision])
+    == "I can't find \"{word}\" in your story, which has 2 steps."
 }
 
 test "a sentence that's put in is read as if the story stopped there" {
@@ -216,20 +246,7 @@ test "only a sentence can be put in" {
     == "Say \"before 3 Ada walks to Oak\"."
 }
 
-test "only steps that exist can be revised" {
-  word = each("0", "3", "2-1", "1-3", "-1", "one")
-  revision = each("erase {word}", "move 1 after {word}", "before {word}", "after {word} cora walks")
-  expect reply(["ada walks oak x", revision])
-    == "I can't find \"{word}\" in your story, which has 2 steps."
-}
-
-test "the solution's own words solve the case, and sketch its snow" {
-  steps = reply(["solution"]).lines()[1..7].map(line => "{line[5..]}")
-  typed = steps.map(step => step[..])
-  expect reply(typed + ["submit"]).starts_with("SOLVED.")
-  expect reply(typed[..5] + ["submit"]).starts_with("That would leave different snow.")
-  expect_map_shows(reply(typed + ["sketch"]), elopement_snow())
-}
+// ---- Order ----
 
 test "order never rules out the start of a true story" {
   set_time_limit(120s)
@@ -300,6 +317,16 @@ test "order takes 40 steps, and no more" {
     """
 }
 
+// ---- Sketching and submitting ----
+
+test "the solution's own words solve the case, and sketch its snow" {
+  steps = reply(["solution"]).lines()[1..7].map(line => "{line[5..]}")
+  typed = steps.map(step => step[..])
+  expect reply(typed + ["submit"]).starts_with("SOLVED.")
+  expect reply(typed[..5] + ["submit"]).starts_with("That would leave different snow.")
+  expect_map_shows(reply(typed + ["sketch"]), elopement_snow())
+}
+
 test "a sketch names the prints that it can't draw" {
   expect reply(["ada walks mill", "sketch"]).contains("It also leaves Inn→Mill")
 }
@@ -331,57 +358,7 @@ test "every track that a story leaves is drawn or named" (pairs: List<(Stop, Sto
   }
 }
 
-test "a new case starts with an empty story" {
-  expect reply(["ada walks oak", "new", "story"]) == "Your story is empty."
-}
-
-test "undo brings back the story that new put away" {
-  opening = Game.new(elopement_case()).opening()
-  expect reply(["ada walks oak x", "new", "undo"])
-    == "{opening}\n\n{tell_all(elopement()[..2], [ada, bram])}"
-}
-
-type Action = walk | clear | hint | open_next | reopen | open_nothing | undo
-type Actions = List<Action> where it.size <= 12
-
-// The model keeps a separate game for each case that was opened, and never tells one "new".
-test "undo goes back through every case, each just as it was left" (actions: Actions) {
-  set_time_limit(120s)
-  var game = Game.new(elopement_case()), model: List<Game> = [Game.new(elopement_case())]
-  var cases: List<Case> = [elopement_case()]
-  unwinding = [Action.hint, :undo].repeat(actions.size + 1)
-  for action in actions + unwinding {
-    latest = model.size - 1
-    Case { id, truth, .. } = cases[latest]
-    typed: Text = match action {
-      :walk => tell(truth[0])
-      :open_next => "new"
-      :reopen => "new {id.number}"
-      :open_nothing => "new impossible"
-      :clear | :hint | :undo => action.name
-    }
-
-    var expected: Text? = none
-    if action is :open_next | :reopen {
-      case = generate(if action == :reopen { id } else { CaseId { ..id, number: id.number + 1 } })
-      cases.push(case)
-      model.push(Game.new(case))
-      expected = model[latest + 1].opening()
-    } else {
-      expected = model[latest].respond(typed)
-    }
-
-    if expected == "There's nothing to undo." and latest > 0 {
-      cases.truncate(latest)
-      model.truncate(latest)
-      expected = "{model[latest - 1].opening()}\n\n{model[latest - 1].current.story()}"
-    }
-
-    expect game.respond(typed) == expected
-  }
-
-  expect game.respond("undo") == "There's nothing to undo."
-}
+// ---- Hints and nudges ----
 
 test "hints come one at a time, until they run out" {
   expect reply(["hint"]) == "  - Somebody must have stepped backward in the prints on Oak→X."
@@ -486,19 +463,7 @@ test "someone who is only carried from here on has no step, until the player tak
   expect reply([longer, "nudge Bram"], case) == "{no_step} Bram."
 }
 
-const vocabulary = "ada bram a b walks backs carries back from to oak x mill inn well 1 2 1-2 0 "
-  + "before after erase move undo clear look map nudge é"
-
-test "no line breaks the game" {
-  var game = Game.new(elopement_case()), rng = random.new(1)
-  known = vocabulary.words().list()
-  for _ in 0..2000 {
-    start = rng.choice(["", "", "ada walks ", "b c a ", "move 1 ", "after 1 a w "]) else ""
-    _ = game.respond(start + rng.sample(known, rng.below(4)).join(" "))
-    expect game.respond(rng.choice(["submit", "sketch", "nudge", "story", "order"]) else "")
-      is not none
-  }
-}
+// ---- New and undo ----
 
 test "new opens the next case, or the one that's named" {
   expect reply(["new"]).starts_with("WHERE THE FOOTPRINTS END: easy case 2\n")
@@ -507,7 +472,59 @@ test "new opens the next case, or the one that's named" {
     .starts_with("WHERE THE FOOTPRINTS END: medium case 0\n")
 }
 
-test "pages fit in 80 columns" {
-  page = reply([each("help", "rules", "case", "map", "tracks")])
-  expect page.lines().size > 3 and page.lines().all(line => line.char_count() <= 80)
+test "a new case starts with an empty story" {
+  expect reply(["ada walks oak", "new", "story"]) == "Your story is empty."
+}
+
+test "undo passes over a revision that changed nothing" {
+  expect reply([each("story", "clear"), "undo"]) == "There's nothing to undo."
+  expect reply(["ada walks oak x", "move 1 before 2", "undo"]) == "Your story is empty."
+}
+
+test "undo brings back the story that new put away" {
+  opening = Game.new(elopement_case()).opening()
+  expect reply(["ada walks oak x", "new", "undo"])
+    == "{opening}\n\n{tell_all(elopement()[..2], [ada, bram])}"
+}
+
+type Action = walk | clear | hint | open_next | reopen | open_nothing | undo
+type Actions = List<Action> where it.size <= 12
+
+// The model keeps a separate game for each case that was opened, and never tells one "new".
+test "undo goes back through every case, each just as it was left" (actions: Actions) {
+  set_time_limit(120s)
+  var game = Game.new(elopement_case()), model: List<Game> = [Game.new(elopement_case())]
+  var cases: List<Case> = [elopement_case()]
+  unwinding = [Action.hint, :undo].repeat(actions.size + 1)
+  for action in actions + unwinding {
+    latest = model.size - 1
+    Case { id, truth, .. } = cases[latest]
+    typed: Text = match action {
+      :walk => tell(truth[0])
+      :open_next => "new"
+      :reopen => "new {id.number}"
+      :open_nothing => "new impossible"
+      :clear | :hint | :undo => action.name
+    }
+
+    var expected: Text? = none
+    if action is :open_next | :reopen {
+      case = generate(if action == :reopen { id } else { CaseId { ..id, number: id.number + 1 } })
+      cases.push(case)
+      model.push(Game.new(case))
+      expected = model[latest + 1].opening()
+    } else {
+      expected = model[latest].respond(typed)
+    }
+
+    if expected == "There's nothing to undo." and latest > 0 {
+      cases.truncate(latest)
+      model.truncate(latest)
+      expected = "{model[latest - 1].opening()}\n\n{model[latest - 1].current.story()}"
+    }
+
+    expect game.respond(typed) == expected
+  }
+
+  expect game.respond("undo") == "There's nothing to undo."
 }
