@@ -1,5 +1,5 @@
 import random { Rng }
-import ./samples { ada, backs, bram, elopement, elopement_snow, walks }
+import ./samples { ada, any_of, backs, bram, elopement, elopement_snow, walks }
 import ./snow { leaves_crossing }
 import ./story { lines_walked, whereabouts }
 import ./village { Person, Place }
@@ -97,18 +97,16 @@ const cast: List<Person> = [
   Person { villager: :finn, boot: 7, home: :oak },
 ]
 
-fn pick<T: Copy>(choices: [T], edit rng: Rng) -> T { choices[rng.below(choices.size)] }
-
 // Most of its steps were possible as they were drawn, and the walkers are then mixed up.
 fn random_story(edit rng: Rng) -> List<Step> {
   (people, length) = (rng.sample(cast, rng.between(2, 4)), rng.between(0, 9))
   var drawn = List<Step>()
   while drawn.size < length {
-    walker = pick(people, edit rng)
-    var step = walks(walker, whereabouts(drawn, walker), pick(spots, edit rng))
-    if rng.chance(0.2) { step.from = pick(spots, edit rng) }
+    walker = any_of(people, edit rng)
+    var step = walks(walker, whereabouts(drawn, walker), any_of(spots, edit rng))
+    if rng.chance(0.2) { step.from = any_of(spots, edit rng) }
     if rng.chance(0.6) { step.gait = :backward }
-    if rng.chance(0.8) { step.rider = pick(people, edit rng) }
+    if rng.chance(0.8) { step.rider = any_of(people, edit rng) }
     if step.from != step.to and (misstep(drawn, step) is none or rng.chance(0.005)) {
       drawn.push(step)
     }
@@ -116,7 +114,7 @@ fn random_story(edit rng: Rng) -> List<Step> {
 
   var story = List<Step>()
   while not drawn.is_empty() {
-    walker = pick(people, edit rng)
+    walker = any_of(people, edit rng)
     if drawn.find_where(step => step.walker == walker) is some(at) { story.push(drawn.remove(at)) }
   }
 
@@ -127,7 +125,7 @@ fn random_crossings(story: [Step], edit rng: Rng) -> List<Crossing> {
   lines = lines_walked(story) + [Line { heel: :inn, toe: :oak }]
   var crossings = List<Crossing>()
   for _ in 0..rng.between(0, 9) {
-    crossing = Crossing { top: pick(lines, edit rng), under: pick(lines, edit rng) }
+    crossing = Crossing { top: any_of(lines, edit rng), under: any_of(lines, edit rng) }
     if crossing.top != crossing.under { crossings.push_unique(crossing) }
   }
 

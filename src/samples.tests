@@ -1,4 +1,4 @@
-// A small night, worked out by hand, that the tests share.
+// A small night, worked out by hand, and the other things that the tests share.
 import random
 import ./field { lay_out }
 import ./generator { Case, CaseId }
@@ -19,6 +19,8 @@ pub fn walks(walker: Person, from: Place, to: Place, rider: Person? = none) -> S
 pub fn backs(walker: Person, from: Place, to: Place, rider: Person? = none) -> Step {
   Step { walker, from, to, gait: :backward, rider }
 }
+
+pub fn any_of<T: Copy>(items: [T], edit rng: random.Rng) -> T { items[rng.below(items.size)] }
 
 // Ada walks out to X and steps back to the Oak, and Bram carries her from there to the Mill.
 pub fn elopement() -> List<Step> {

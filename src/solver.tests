@@ -1,6 +1,6 @@
 import random
 import ./judge { accepts }
-import ./samples { ada, backs, bram, elopement, elopement_mystery, line, walks }
+import ./samples { ada, any_of, backs, bram, elopement, elopement_mystery, line, walks }
 import ./snow { snow_left }
 import ./story { Gait, misstep, whereabouts }
 
@@ -32,8 +32,6 @@ test "an opening is finished if it can be" {
 // A crowded little world, in which two of the three people wear the same boots.
 const crowd = [ada, bram, Person { villager: :cora, boot: 5, home: :mill }]
 const corners: [Place; 4] = [:inn, :forge, :mill, :barn]
-
-fn any_of<T: Copy>(items: [T], edit rng: random.Rng) -> T { items[rng.below(items.size)] }
 
 fn aimless_story(edit rng: random.Rng) -> List<Step> {
   var story = List<Step>()
