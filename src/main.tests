@@ -1,6 +1,8 @@
 // These tests run the real main on a simulated machine.
 import server/scenarios { CommandResult, run_command }
+import ./drawing { legend }
 import ./generator { Case }
+import ./guide
 import ./playing { could_come, easy, medium, no_step, play, reply }
 
 fn opening_of(number: u32) -> Text { Game.new(easy(number)).opening() }
@@ -69,9 +71,11 @@ test "a random case can be opened again by the number in its title" with scenari
 }
 
 test "a wrong option is refused" with scenarios {
-  arguments = each("--level fiendish", "--case -1", "--case 4294967296")
+  (option, value) = each(("level", "fiendish"), ("case", "-1"), ("case", "4294967296"))
   scenarios.run(main, autostart: false, () => {
-    expect run_command(arguments) is CommandResult { exit_code: 2, stdout: "", .. }
+    refused = run_command("--{option} {value}")
+    expect refused is CommandResult { exit_code: 2, stdout: "", .. }
+    expect refused.stderr.contains(option)
   })
 }
 
@@ -91,6 +95,74 @@ test "the story in README.md solves case 11" with scenarios {
 }
 
 // ---- What's printed ----
+
+test "help, rules and case print their pages, and nothing is read after quit" with scenarios {
+  briefing = """
+    The snow stopped at midnight, and at dawn Finn is missing. A line of size 8
+    prints leads to X, in the middle of the field, and nobody is there. Everyone
+    is under a roof by now, and nobody is talking. Where is Finn?
+
+    At midnight:
+      - Bram, in size 4 boots, was at the Barn.
+      - Edith, in size 5 boots, was at the Forge.
+      - Finn, in size 8 boots, was at the Hall.
+    Evidence:
+      - You have searched the Hall, and Finn isn't there.
+      - Edith was seen at a window of the Forge at dawn.
+    """
+  pages = [opening_of(11), guide.help, guide.rules, briefing, "It begins to snow again."]
+  scenarios.run(main, autostart: false, () => {
+    expect run_command("--case 11", input: "help\n\nrules\ncase\nquit\nmap\n")
+      == CommandResult { stdout: "{pages.join("\n\n")}\n\n" }
+  })
+}
+
+test "look describes a place or a stretch, and map draws one size" with scenarios {
+  gate = """
+      - Forge→Gate: deep size 5 prints, pointing from the Forge to the Gate. They
+        lie on top of Forge→Well and Well→Barn.
+      - Gate→X: shallow size 8 prints, pointing from the Gate to X.
+      - Hall→Gate: shallow size 8 prints, pointing from the Hall to the Gate.
+    """
+  forge_to_well = """
+      - Forge→Well: shallow size 5 prints, pointing from the Forge to the Well.
+        They lie under Forge→Gate.
+    """
+  size_8 = """
+                                            [Barn ]···········
+                                                 ·           ·
+                                                 ·           ·
+                                                 ·           ·
+                                                 ·           ·
+                                                 ·           ·
+                                                 ·························
+                                                             ·           ·
+                                                             ·   ·······[Forge]
+                                                             ·   ·       ·
+                    (Gate )···············································
+                     ▲   8                                   ·   ·
+                     │   │                                   ·   ·
+                     │   │                                   ·   ·
+                     │   ╰───►─────────►(  X  )             (Well )
+                     │
+                     ▲
+                     │
+                     │
+                     │
+                     │
+                     8
+                    [Hall ]
+    """
+  expect_dialog(easy(11), turns: [
+    ("look Gate", gate),
+    ("look at the Forge→Well", forge_to_well),
+    ("look Hall Barn", "The snow there is unbroken."),
+    ("look Mill", "There's no \"mill\" on this map. It has Barn, Forge, Gate, Hall, Well and X."),
+    ("look", "Look at one place, or name the two ends of a stretch."),
+    ("map 8", "{size_8}\n\n{legend}"),
+    ("map 3", "Nobody here wears size \"3\"."),
+  ])
+}
 
 test "a wide route in the solution is broken before a sign" with scenarios {
   routes = """
@@ -230,6 +302,30 @@ test "a sentence that can't be read as going one way says why" with scenarios {
 
 // ---- Revising the story ----
 
+test "move and erase print the story, and undo passes over one that did nothing" with scenarios {
+  swapped = """
+      1. Edith walks from the Well to the Barn.
+      2. Edith walks from the Forge to the Well.
+      3. Finn walks from the Hall to the Gate.
+      4. Finn walks from the Gate to X.
+
+    Routes (> walking, < stepping back, = carried):
+      Bram:  Barn
+      Edith: Forge ?? Well > Barn ?? Forge > Well
+      Finn:  Hall > Gate > X
+    """
+  finn_alone = finns_story(finns_way_out, "Hall > Gate > X")
+  expect_dialog(easy(11), "Finn walks to Gate, X\nEdith walks to Well, Barn", [
+    ("move 3-4 before 1", as_told("Edith walks to Well, Barn\nFinn walks to Gate, X")),
+    ("move 1 after 2", swapped),
+    ("move 5 before 1", "I can't find \"5\" in your story, which has 4 steps."),
+    ("move 2", "Say \"erase 2\" or \"move 3-4 before 1\"."),
+    ("erase 1-2", finn_alone),
+    ("move 1 before 2", finn_alone),
+    ("undo", swapped),
+  ])
+}
+
 test "erasing a walker keeps the steps in which they're carried" with scenarios {
   story = "Finn walks to Gate, X\n{ediths_route}"
   expect_dialog(easy(11), story, [
@@ -341,7 +437,89 @@ test "order shows where an impossible story gets stuck, and leaves it alone" wit
   expect_dialog(easy(11), story, [("order", stuck), ("story", as_told(story))])
 }
 
+// ---- Sketching and submitting ----
+
+test "a sketch draws the story's snow, and names what it can't draw" with scenarios {
+  page = """
+                                            [Barn ]···········
+                                                 ·           ·
+                                                 ·           ·
+                                                 ·           ·
+                                                 ·           ·
+                                                 ·           ·
+                                                 ·························
+                                                             ·           ·
+                                                             ·   ·······[Forge]
+                                                             ·   ·       ·
+                    (Gate )···············································
+                     ▲   ·                                   ·   ·
+                     │   ·                                   ·   ·
+                     │   ·                                   ·   ·
+                     │   ···············(  X  )             (Well )
+                     │
+                     ▲
+                     │
+                     │
+                     │
+                     │
+                     8
+                    [Hall ]
+
+    This is the snow that your story would leave. Nobody has walked the dotted
+    tracks. It also leaves Gate→Barn, where the map has no such track.
+    """
+  expect_dialog(easy(11), turns: [
+    (
+      "Finn walks to Gate, Barn",
+      "  1. Finn walks from the Hall to the Gate.\n  2. Finn walks from the Gate to the Barn.",
+    ),
+    ("sketch", page),
+    ("Bram walks from Hall to Gate", "  3. Bram walks from the Hall to the Gate."),
+    ("sketch", "{page} It also\nleaves a second track on Hall→Gate."),
+  ])
+}
+
+test "submit gives impossible steps first, then wrong prints, and then the rest" with scenarios {
+  impossible = """
+    That can't have happened.
+      - Step 1: Finn hasn't left prints on Gate→Hall to step back in.
+      - Step 2: Bram is at the Barn then, not at the Forge.
+    """
+  different = """
+    That would leave different snow.
+      - Your story leaves shallow size 8 prints on Gate→Forge, but the prints
+        there point the other way.
+      - Your story leaves shallow size 5 prints on Forge→Gate, but the snow has
+        deep size 5 prints.
+      - Nobody has made the prints on Barn→Forge, Forge→Well, Gate→X and
+        Well→Barn.
+    """
+  contradicted = """
+    The snow matches, but the rest doesn't.
+      - Edith was seen at a window of the Forge at dawn.
+    """
+  case = easy(11)
+  expect_dialog(case, "Finn backs to Gate\nEdith carries Bram to Well", [("submit", impossible)])
+  expect_dialog(case, "Finn walks to Gate, Forge\nEdith walks to Gate", [("submit", different)])
+  expect_dialog(case, "Finn walks to Gate, X\nFinn backs to Gate\n{ediths_route}", [
+    ("Edith backs to Barn", "  9. Edith steps back from the Forge to the Barn."),
+    ("submit", contradicted),
+  ])
+}
+
 // ---- Hints and nudges ----
+
+test "each hint repeats the earlier ones, until there are no more" with scenarios {
+  all = """
+      - Somebody must have stepped backward in the prints on Gate→X.
+      - Somebody must have stepped backward in the prints on Forge→Gate.
+      - Edith must have carried someone.
+      - Bram must have ended the night in the Forge.
+      - That's every hint. Try "nudge".
+    """
+  given = [1, 2, 3, 4, 5, 5].map(count => all.lines()[..count].join("\n"))
+  expect_dialog(easy(11), turns: List.filled_by(given.size, at => ("hint", given[at])))
+}
 
 test "a nudge about Finn follows his route, where a plain one tells of Edith" with scenarios {
   expect_dialog(easy(11), turns: [
