@@ -100,6 +100,7 @@ fn Rules.explore(self, start: State, opening: [Step], max_states: Int?) -> List<
 
     // Stories are visited in order of size, so the first that finishes is a shortest one.
     invariant are_breadth_first(visits, at)
+    invariant if at < visits.size { @are_met_within(seen, visits[at].story.size + 1, visits) }
     invariant if found.size > 0 and at < visits.size {
       found[0].story.size <= visits[at].story.size
     }
@@ -127,17 +128,17 @@ fn Rules.branch(
   edit seen: Set<State>,
   opening: ProofOnly<List<Step>>,
 ) {
-  proved require at < visits.size, are_linked(visits, opening), @accounts_for(seen, visits)
-  proved require are_breadth_first(visits, at)
+  proved require at < visits.size, are_linked(visits, opening), are_breadth_first(visits, at)
+  proved require @are_met_within(seen, visits[at].story.size + 1, visits)
   claim (old visits).is_prefix_of(visits) and are_breadth_first(visits, at)
-  claim are_linked(visits, opening) and @accounts_for(seen, visits)
+  claim are_linked(visits, opening) and @are_met_within(seen, visits[at].story.size + 1, visits)
   claim if @is_orderly() and @are_true(old visits) { @are_true(visits) }
   claim @is_branched(visits[at], visits)
 
   Visit { state, story, .. } = visits[at]
   for tried, move in @moves {
     invariant (old visits).is_prefix_of(visits) and every known in old seen { seen.has(known) }
-    invariant are_linked(visits, opening) and @accounts_for(seen, visits)
+    invariant are_linked(visits, opening) and @are_met_within(seen, story.size + 1, visits)
     invariant if @is_orderly() and @are_true(old visits) { @are_true(visits) }
     invariant are_breadth_first(visits, at)
     invariant every done in @moves[..tried] {

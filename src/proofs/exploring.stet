@@ -50,16 +50,6 @@ spec fn Rules.are_true(self, visits: [Visit]) -> Bool {
   every visit in visits { @reached(visit.story) == visit.state }
 }
 
-spec fn Rules.is_accounted_for(self, state: State, visits: [Visit]) -> Bool {
-  @is_hopeless(state) or any visit in visits { visit.state == state }
-}
-
-spec fn Rules.accounts_for(self, seen: Set<State>, visits: [Visit]) -> Bool {
-  every state: State {
-    if seen.has(state) { @is_accounted_for(state, visits) }
-  }
-}
-
 // Shorter stories come first, and none is more than a step longer than the one at this position.
 spec fn are_breadth_first(visits: [Visit], at: Int) -> Bool {
   every i, visit in visits {
@@ -73,6 +63,12 @@ spec fn are_breadth_first(visits: [Visit], at: Int) -> Bool {
 // Unless the state has no hope, a story of at most this size has led to it.
 spec fn Rules.is_met_within(self, state: State, size: Int, visits: [Visit]) -> Bool {
   @is_hopeless(state) or any visit in visits { visit.state == state and visit.story.size <= size }
+}
+
+spec fn Rules.are_met_within(self, states: Set<State>, size: Int, visits: [Visit]) -> Bool {
+  every state: State {
+    if states.has(state) { @is_met_within(state, size, visits) }
+  }
 }
 
 spec fn Rules.is_branched(self, visit: Visit, visits: [Visit]) -> Bool {
@@ -99,7 +95,8 @@ proof fn reaches_each_start(rules: Rules, story: [Step], size: Int) {
   if size < story.size { reaches_each_start(rules, story[..story.size - 1], size) }
 }
 
-proof fn stays_accounted_for(rules: Rules, opening: [Step], story: [Step], visits: [Visit]) {
+// Once every visit has been branched, no story gets to a hopeful state sooner than the search did.
+proof fn meets_what_is_reached(rules: Rules, opening: [Step], story: [Step], visits: [Visit]) {
   require rules.is_orderly(), opening.is_prefix_of(story)
   require visits.size > 0, rules.reached(opening) == visits[0].state, visits[0].story == opening
   require every visit in visits { rules.is_branched(visit, visits) }
@@ -107,7 +104,7 @@ proof fn stays_accounted_for(rules: Rules, opening: [Step], story: [Step], visit
 
   if story.size > opening.size {
     earlier = story[..story.size - 1]
-    stays_accounted_for(rules, opening, earlier, visits)
+    meets_what_is_reached(rules, opening, earlier, visits)
     if rules.reached(earlier) is some(state)
         and rules.moves.first_where(move => move.step == story[story.size - 1]) is some(move)
         and state.allows(move)
@@ -129,6 +126,6 @@ proof fn nothing_is_missed(rules: Rules, opening: [Step], visits: [Visit], found
       rules.is_recorded(state, story.size, found)
     }
   } by {
-    stays_accounted_for(rules, opening, story, visits)
+    meets_what_is_reached(rules, opening, story, visits)
   }
 }
