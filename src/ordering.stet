@@ -8,7 +8,7 @@ part proofs/interleaving, proofs/dead_ends
 import ./judge { fits, is_possible, makes }
 import ./mystery { Mystery, agrees_with }
 import ./snow { Crossing, Stretch, is_trodden_later, leaves_crossing }
-import ./story { Line, Step, can_follow, ends_at, misstep }
+import ./story { Line, Step, can_follow, ends_at, ends_at_one_place, misstep }
 import ./village { Person, Place, Villager }
 
 pub const max_steps = 40

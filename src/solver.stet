@@ -9,7 +9,7 @@ part proofs/pruning, proofs/exploring, proofs/encoding, proofs/settling
 import ./judge { fits, is_possible, makes }
 import ./mystery { Clue, Mystery, agrees_with }
 import ./snow { Crossing, Depth, Stretch, is_trodden_later }
-import ./story { Line, Step, can_follow, ends_at }
+import ./story { Line, Step, can_follow, ends_at, ends_at_one_place }
 import ./village { Person, Place }
 
 // A state has room for this much, which is more than the hardest level uses.

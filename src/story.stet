@@ -49,6 +49,12 @@ pub spec fn ends_at(story: [Step], person: Person, place: Place) -> Bool {
   ends_at(story[..story.size - 1], person, place)
 }
 
+pub proof fn ends_at_one_place(story: [Step], person: Person, place: Place) {
+  claim if ends_at(story, person, place) {
+    every other: Place { ends_at(story, person, other) == (other == place) }
+  }
+}
+
 // Where the story leaves this person.
 pub fn whereabouts(story: [Step], person: Person) -> Place {
   claim every place: Place { ends_at(story, person, place) == (place == result) }

@@ -147,11 +147,6 @@ proof fn moves_are_orderly(rules: Rules, mystery: Mystery) {
   }
 }
 
-proof fn ends_at_one_place(story: [Step], person: Person, place: Place) {
-  require ends_at(story, person, place)
-  claim every other: Place { ends_at(story, person, other) == (other == place) }
-}
-
 proof fn allows_what_can_follow(
   state: State,
   move: Move,

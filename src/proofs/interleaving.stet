@@ -29,12 +29,8 @@ proof fn ends_by_inflow(story: [Step], person: Person, place: Place) {
   if story.last() is some(last) {
     earlier = story[..story.size - 1]
     ends_by_inflow(earlier, person, place)
-    ends_at_one_place(earlier, person, place, last.from)
+    ends_at_one_place(earlier, person, last.from)
   }
-}
-
-proof fn ends_at_one_place(story: [Step], person: Person, one: Place, other: Place) {
-  claim if ends_at(story, person, one) and ends_at(story, person, other) { one == other }
 }
 
 proof fn ends_alike(order: [Step], story: [Step]) {
