@@ -51,7 +51,7 @@ fn certainties(mystery: Mystery) -> List<Fact> {
 
 // Leaves out what the evidence already says, and where the missing walker is.
 fn conjectures(mystery: Mystery) -> List<Fact> {
-  story = completion(mystery, []) else panic("every case has a solution")
+  story = shortest_completion(mystery, []) else panic("every case has a solution")
   var facts = List<Fact>()
   for line in mystery.snow.stretches.map(stretch => stretch.line) {
     if not mystery.evidence.has(:doubled(line)) { facts.push(:stepped_back(line)) }
@@ -96,7 +96,9 @@ spec fn brings_nearer(mystery: Mystery, story: [Step], step: Step) -> Bool {
   }
 }
 
-fn completion(mystery: Mystery, opening: [Step]) -> List<Step>? {
+// An accepted story that starts with `opening`, and has as few steps as any does. Nudges rely on
+// that, since steps that were taken from longer ones could lead a player round forever.
+fn shortest_completion(mystery: Mystery, opening: [Step]) -> List<Step>? {
   claim (result is not none) == can_be_finished(mystery, opening)
   claim if result is some(story) { opening.is_prefix_of(story) and fits(mystery, story) }
   claim if result is some(story) { has_steps_left(mystery, opening, story.size - opening.size) }
@@ -106,7 +108,8 @@ fn completion(mystery: Mystery, opening: [Step]) -> List<Step>? {
 
 type Advice = submit | go_on(Step) | astray(at: Int) | no_step_for(Person)
 
-// A step that could come next, or else the first one from which the story can't be saved.
+// The next step of a shortest way to finish the story, or else the first step from which it can't
+// be saved.
 fn advice(mystery: Mystery, story: [Step]) -> Advice {
   claim (result == :submit) == fits(mystery, story)
   claim if result is :go_on(step) { brings_nearer(mystery, story, step) }
@@ -117,11 +120,11 @@ fn advice(mystery: Mystery, story: [Step]) -> Advice {
       and not can_be_finished(mystery, story)
   }
 
-  if completion(mystery, story) is some(whole) {
+  if shortest_completion(mystery, story) is some(whole) {
     return if accepts(mystery, story) { :submit } else { :go_on(whole[story.size]) }
   }
 
-  :astray(story.size.partition_point(at => completion(mystery, story[..=at]) is not none))
+  :astray(story.size.partition_point(at => shortest_completion(mystery, story[..=at]) is not none))
 }
 
 // The same, except that only this walker's steps are offered.
@@ -166,9 +169,9 @@ fn next_step_of(mystery: Mystery, story: [Step], walker: Person) -> Step? {
 
   claim if result is none { has_no_useful_step(mystery, story, walker) }
 
-  shortest = try completion(mystery, story)
+  shortest = try shortest_completion(mystery, story)
   steps_to_try(mystery, walker)
-    .first_where(step => completion(mystery, story + [step])?.size == shortest.size)
+    .first_where(step => shortest_completion(mystery, story + [step])?.size == shortest.size)
 }
 
 pub fn nudge(mystery: Mystery, story: [Step], about: Person? = none) -> Text {

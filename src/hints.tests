@@ -105,7 +105,8 @@ fn ways_on(mystery: Mystery, story: [Step], walker: Person) -> Map<Step, Int> {
     for gait in Gait.all {
       for rider in riders {
         step = Step { walker, from: whereabouts(story, walker), to, gait, rider }
-        if misstep(story, step) is none and completion(mystery, story + [step]) is some(whole) {
+        if misstep(story, step) is none
+            and shortest_completion(mystery, story + [step]) is some(whole) {
           ways[step] = whole.size
         }
       }
@@ -118,7 +119,7 @@ fn ways_on(mystery: Mystery, story: [Step], walker: Person) -> Map<Step, Int> {
 // Asks about everyone, and returns every step that could come next, on a shortest way or not.
 fn expect_shortest_ways(mystery: Mystery, story: [Step]) -> List<Step> {
   plain = advice(mystery, story)
-  fewest = completion(mystery, story)?.size
+  fewest = shortest_completion(mystery, story)?.size
   var sound = List<Step>()
   for walker in mystery.people {
     ways = ways_on(mystery, story, walker)
