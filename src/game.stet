@@ -7,10 +7,9 @@ import ./hints
 import ./judge { fits }
 import ./notebook { Notebook }
 import ./ordering { can_be_accepted, can_be_ordered, interleaves, max_steps, put_in_order, works }
-import ./prose { bullets, paragraph, series }
+import ./prose { bullets, paragraph }
 import ./report
 import ./snow { Snow }
-import ./story { Line }
 import ./survey
 import ./telling { tell_all, tell_from }
 import ./village { Boot }
@@ -85,7 +84,7 @@ fn Game.obey(edit self, command: Command) -> Text {
     }
     :undo => @undo()
     :story => @current.story()
-    :sketch => @current.sketch()
+    :sketch => report.sketch(@current.case, @current.notebook.steps)
     :submit => report.on_story(@current.case.mystery, @current.notebook.steps)
     :hint => @current.hint()
     :nudge(about) => paragraph(hints.nudge(@current.case.mystery, @current.notebook.steps, about))
@@ -149,33 +148,6 @@ fn Inquiry.order(edit self) -> Text {
     :stuck(positions) => report.on_getting_stuck(story, positions)
     :clashing(crossings) => report.on_clash(story, crossings)
   }
-}
-
-fn Inquiry.sketch(self) -> Text {
-  left = @case.field.snow_after(@notebook.steps)
-  var times_walked = Map<Line, Int>()
-  for stretch in left.stretches { times_walked.increment(stretch.line) }
-
-  // The map has room for just one track, and only where the real snow has one.
-  var strays = List<Text>(), repeats = List<Text>()
-  for line, times in times_walked {
-    if @case.mystery.snow.stretch_on(line) is none {
-      strays.push("{line}")
-    } else if times > 1 {
-      repeats.push("{line}")
-    }
-  }
-
-  var caption = "This is the snow that your story would leave. Nobody has walked the dotted tracks."
-  if not strays.is_empty() {
-    caption.add(" It also leaves {series(strays)}, where the map has no such track.")
-  }
-
-  if not repeats.is_empty() {
-    caption.add(" It also leaves a second track on {series(repeats)}.")
-  }
-
-  "{draw(@case.field, left)}\n\n{paragraph(caption)}"
 }
 
 // Repeats the earlier hints along with the new one.

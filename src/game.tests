@@ -342,13 +342,9 @@ type Stop = Int where 0 <= it < 3
 test "every track that a story leaves is drawn or named" (pairs: List<(Stop, Stop)>) {
   stops: List<Place> = [:inn, :oak, :x]
   lines = pairs.map(((from, to)) => line(stops[from], stops[to])).filter(it => it.heel != it.toe)
-  var game = Game.new(elopement_case())
-  for walked in lines {
-    _ = game.respond("ada walks from {walked.heel} to {walked.toe}")
-  }
-
-  (map, some(caption)) =
-    game.current.sketch().cut_text("This is the snow") else panic("it has a caption")
+  told = lines.map(walked => "ada walks from {walked.heel} to {walked.toe}").join("\n")
+  page = reply([told, "sketch"])
+  (map, some(caption)) = page.cut_text("This is the snow") else panic("it has a caption")
   drawn = elopement_snow().stretches.filter(stretch => lines.has(stretch.line))
   expect map.count("5") == drawn.size
   for walked in lines {

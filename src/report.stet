@@ -1,4 +1,6 @@
-// Tells the player what the judge made of their story, or why it can't be put in order.
+// Writes the pages about the player's story: the judge's verdict, its sketch and its order.
+import ./drawing { draw }
+import ./generator { Case }
 import ./judge { Verdict, fits, verdict }
 import ./mystery { Mystery }
 import ./ordering { can_be_ordered, is_clash }
@@ -104,6 +106,38 @@ fn why_out_of_order(story: [Step], crossing: Crossing) -> Text {
 // The number of the last step on this line.
 fn last_number(story: [Step], line: Line) -> Int {
   1 + (story.find_last_where(step => step.line() == line) else panic("the story treads it"))
+}
+
+pub fn sketch(case: Case, story: [Step]) -> Text {
+  left = case.field.snow_after(story)
+  "{draw(case.field, left)}\n\n{paragraph(sketch_caption(case.mystery.snow, left))}"
+}
+
+// Names what can't be drawn. The map has room for just one track, and only where the real snow has
+// one.
+fn sketch_caption(real: Snow, left: Snow) -> Text {
+  var times_walked = Map<Line, Int>()
+  for stretch in left.stretches { times_walked.increment(stretch.line) }
+
+  var strays = List<Text>(), repeats = List<Text>()
+  for line, times in times_walked {
+    if real.stretch_on(line) is none {
+      strays.push("{line}")
+    } else if times > 1 {
+      repeats.push("{line}")
+    }
+  }
+
+  var caption = "This is the snow that your story would leave. Nobody has walked the dotted tracks."
+  if not strays.is_empty() {
+    caption.add(" It also leaves {series(strays)}, where the map has no such track.")
+  }
+
+  if not repeats.is_empty() {
+    caption.add(" It also leaves a second track on {series(repeats)}.")
+  }
+
+  caption
 }
 
 pub fn on_getting_stuck(story: [Step], positions: [Int]) -> Text {
