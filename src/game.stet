@@ -112,10 +112,7 @@ fn Inquiry.opening(self) -> Text {
   "{title}\n\n{survey.briefing(@case.mystery)}\n\n{@map(none)}\n\n{advice}"
 }
 
-fn Inquiry.story(self) -> Text {
-  if @notebook.steps.is_empty() { return "Your story is empty." }
-  tell_all(@notebook.steps, @case.mystery.people)
-}
+fn Inquiry.story(self) -> Text { report.listing(@notebook.steps, @case.mystery.people) }
 
 fn Inquiry.order(edit self) -> Text {
   claim interleaves(@notebook.steps, old @notebook.steps) and @notebook.remembers(old @notebook)
@@ -134,20 +131,12 @@ fn Inquiry.order(edit self) -> Text {
 
   story = @notebook.steps
   proof ordering.working_is_enough(@case.mystery, story)
-  if story.is_empty() { return @story() }
-  if story.size > max_steps {
-    return "I can only order a story of up to {max_steps} steps."
-  }
+  if story.size > max_steps { return report.too_long_to_order }
 
-  match put_in_order(story, survey.listed_crossings(@case.mystery.snow)) {
-    :ordered(order) if order == story => "Your story is already in order."
-    :ordered(order) => {
-      @notebook.reorder(order)
-      @story()
-    }
-    :stuck(positions) => report.on_getting_stuck(story, positions)
-    :clashing(crossings) => report.on_clash(story, crossings)
-  }
+  outcome = put_in_order(story, survey.listed_crossings(@case.mystery.snow))
+  page = report.on_ordering(story, outcome, @case.mystery.people)
+  if outcome is :ordered(order) { @notebook.reorder(order) }
+  page
 }
 
 // Repeats the earlier hints along with the new one.

@@ -1,14 +1,18 @@
-// Writes the pages about the player's story: the judge's verdict, its sketch and its order.
+// Writes the pages about the player's story: its steps, its verdict, its sketch and its order.
 import ./drawing { draw }
 import ./generator { Case }
 import ./judge { Verdict, fits, verdict }
 import ./mystery { Mystery }
-import ./ordering { can_be_ordered, is_clash }
+import ./ordering { Outcome, can_be_ordered, is_clash, max_steps }
 import ./prose { bullets, clue_text, paragraph, prints, series }
 import ./snow { Crossing, Snow, Stretch }
 import ./story { Line, Step, lines_walked, misstep, whereabouts }
-import ./telling { tell_numbered }
-import ./village { Place }
+import ./telling { tell_all, tell_numbered }
+import ./village { Person, Place }
+
+pub fn listing(story: [Step], people: [Person]) -> Text {
+  if story.is_empty() { "Your story is empty." } else { tell_all(story, people) }
+}
 
 pub fn on_story(mystery: Mystery, story: [Step]) -> Text {
   found = verdict(mystery, story)
@@ -140,14 +144,29 @@ fn sketch_caption(real: Snow, left: Snow) -> Text {
   caption
 }
 
-pub fn on_getting_stuck(story: [Step], positions: [Int]) -> Text {
+pub const too_long_to_order = "I can only order a story of up to {max_steps} steps."
+
+// `story` is as it was before it was put in order.
+pub fn on_ordering(story: [Step], outcome: Outcome, people: [Person]) -> Text {
+  proved require if outcome is :stuck(_) { not can_be_ordered(story, []) }
+  proved require if outcome is :clashing(crossings) { is_clash(story, crossings) }
+
+  match outcome {
+    :ordered(order) if order == story and not story.is_empty() => "Your story is already in order."
+    :ordered(order) => listing(order, people)
+    :stuck(positions) => on_getting_stuck(story, positions)
+    :clashing(crossings) => on_clash(story, crossings)
+  }
+}
+
+fn on_getting_stuck(story: [Step], positions: [Int]) -> Text {
   proved require not can_be_ordered(story, [])
 
   steps = positions.map(at => tell_numbered(story, at)).join("\n")
   "No order makes every step possible. At best, it gets stuck here:\n{steps}"
 }
 
-pub fn on_clash(story: [Step], crossings: [Crossing]) -> Text {
+fn on_clash(story: [Step], crossings: [Crossing]) -> Text {
   proved require is_clash(story, crossings)
 
   demands = crossings.map(crossing => {
