@@ -1,6 +1,6 @@
 // Turns a line into a command.
 import ./generator { Case, CaseId, Level }
-import ./notebook { Span }
+import ./notebook { Change, Span }
 import ./sentences
 import ./story { Step }
 import ./village { Boot, Person, Place }
@@ -14,12 +14,8 @@ pub type Command =
   | tracks
   | look(List<Place>)
   | add(List<Step>)
-  | insert(List<Step>, at: Size)
-  | erase(Span)
-  | erase_walker(Person)
-  | move(Span, to: Size)
+  | revise(Change)
   | order
-  | clear
   | undo
   | story
   | sketch
@@ -51,14 +47,15 @@ fn read_command(typed: Typed, case: Case, story: [Step]) -> Command? {
     ["tracks"] => :tracks
     ["look", ..] => :look(read_view(typed.words[1..], case))
     ["erase", name] if person_named(name, case.mystery.people) is some(walker) =>
-      :erase_walker(walker)
-    ["erase", steps] => :erase(read_span(steps, story))
+      :revise(:erase_walker(walker))
+    ["erase", steps] => :revise(:erase(read_span(steps, story)))
     ["move", steps, "before", other] =>
-      :move(read_span(steps, story), read_span(other, story).start)
-    ["move", steps, "after", other] => :move(read_span(steps, story), read_span(other, story).end)
+      :revise(:move(read_span(steps, story), read_span(other, story).start))
+    ["move", steps, "after", other] =>
+      :revise(:move(read_span(steps, story), read_span(other, story).end))
     ["erase" | "move", ..] => fail Mistake { message: "Say \"erase 2\" or \"move 3-4 before 1\"." }
     ["order"] => :order
-    ["clear"] => :clear
+    ["clear"] => :revise(:clear)
     ["undo"] => :undo
     ["story"] => :story
     ["sketch"] => :sketch
@@ -88,7 +85,7 @@ fn read_insertion(typed: Typed, case: Case, story: [Step]) -> Command {
     at = if side == "before" { span.start } else { span.end }
     sentence = typed.without_first(2)
     if not sentence.words.is_empty() and not is_command(sentence, case, story) {
-      return :insert(read_sentence(sentence, case, story[..at]), at)
+      return :revise(:insert(read_sentence(sentence, case, story[..at]), at))
     }
   }
 

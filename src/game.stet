@@ -61,27 +61,11 @@ fn Game.obey(edit self, command: Command) -> Text {
       @current.notebook.add(steps)
       tell_from(@current.notebook.steps, told)
     }
-    :insert(steps, at) => {
-      @current.notebook.insert(steps, at)
-      @current.story()
-    }
-    :erase(span) => {
-      @current.notebook.erase(span)
-      @current.story()
-    }
-    :erase_walker(walker) => {
-      @current.notebook.erase_walker(walker)
-      @current.story()
-    }
-    :move(span, to) => {
-      @current.notebook.move(span, to)
+    :revise(change) => {
+      @current.notebook.apply(change)
       @current.story()
     }
     :order => @current.order()
-    :clear => {
-      @current.notebook.clear()
-      @current.story()
-    }
     :undo => @undo()
     :story => @current.story()
     :sketch => report.sketch(@current.case, @current.notebook.steps)

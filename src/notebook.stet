@@ -5,6 +5,14 @@ import ./village { Person }
 // The steps from position `start` up to, but not including, `end`.
 pub data Span { start: Size, end: Size } where start < end
 
+// A change that the player can make to the steps that they've told.
+pub type Change =
+  | insert(List<Step>, at: Size)
+  | erase(Span)
+  | erase_walker(Person)
+  | move(Span, to: Size)
+  | clear
+
 // At `start`, the `removed` steps were replaced by `added` others.
 data Revision { start: Size, added: Size, removed: List<Step> }
 
@@ -41,6 +49,16 @@ pub fn Notebook.add(edit self, steps: [Step]) {
   claim @remembers(old self)
 
   @revise(@steps.size, @steps.size, steps)
+}
+
+pub fn Notebook.apply(edit self, change: Change) {
+  match change {
+    :insert(steps, at) => @insert(steps, at)
+    :erase(span) => @erase(span)
+    :erase_walker(walker) => @erase_walker(walker)
+    :move(span, to) => @move(span, to)
+    :clear => @clear()
+  }
 }
 
 // Puts the steps just before the one that's now at position `at`.
