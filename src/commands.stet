@@ -26,47 +26,79 @@ pub type Command =
   | open(CaseId)
   | quit
 
-// Returns none for a blank line. `story` is what the player has told so far.
-pub fn parse(line: Str, case: Case, story: [Step]) -> Command? {
-  typed = split(line)
-  match typed.words {
-    [] => none
-    ["before" | "after", ..] => read_insertion(typed, case, story)
-    else => read_command(typed, case, story) else :add(read_sentence(typed, case, story))
+// What kind of line it is, going by its words alone. A command with a mistake in it has the form of
+// that command, since no name or number has been looked up yet.
+type Form =
+  | blank
+  | one_word(Command)
+  | map
+  | look
+  | erase
+  | move
+  | insert(Side)
+  | nudge
+  | new
+  | sentence
+
+fn form_of(words: [Text]) -> Form {
+  match words {
+    [] => :blank
+    [word] if one_word_command(word) is some(command) => :one_word(command)
+    ["map", _] => :map
+    ["look", ..] => :look
+    ["erase", ..] => :erase
+    ["move", ..] => :move
+    [word, ..] if Side.from_name(word) is some(side) => :insert(side)
+    ["nudge", _] => :nudge
+    ["new", ..] => :new
+    else => :sentence
   }
 }
 
-// Reads any command that has no sentence in it. Returns none if the line isn't meant as one.
-fn read_command(typed: Typed, case: Case, story: [Step]) -> Command? {
-  match typed.words {
-    ["help" | "?"] => :help
-    ["rules"] => :rules
-    ["case" | "evidence"] => :briefing
-    ["map"] => :map(none)
-    ["map", size] => :map(read_boot(size, case))
-    ["tracks"] => :tracks
-    ["look", ..] => :look(read_view(typed.words[1..], case))
-    ["erase", name] if person_named(name, case.mystery.people) is some(walker) =>
-      :revise(:erase_walker(walker))
-    ["erase", steps] => :revise(:erase(read_span(steps, story)))
-    ["move", steps, "before", other] =>
-      :revise(:move(read_span(steps, story), read_span(other, story).start))
-    ["move", steps, "after", other] =>
-      :revise(:move(read_span(steps, story), read_span(other, story).end))
-    ["erase" | "move", ..] => fail Mistake { message: "Say \"erase 2\" or \"move 3-4 before 1\"." }
-    ["order"] => :order
-    ["clear"] => :revise(:clear)
-    ["undo"] => :undo
-    ["story"] => :story
-    ["sketch"] => :sketch
-    ["submit" | "check"] => :submit
-    ["hint"] => :hint
-    ["nudge"] => :nudge(none)
-    ["nudge", name] => :nudge(read_person(name, case.mystery.people))
-    ["solution"] => :solution
-    ["new", ..] => :open(read_case_id(typed.words[1..], case.id))
-    ["quit" | "exit"] => :quit
-    else => none
+table one_word_command(word: Str) -> Command? {
+  "help" or "?"        => :help
+  "rules"              => :rules
+  "case" or "evidence" => :briefing
+  "map"                => :map(none)
+  "tracks"             => :tracks
+  "order"              => :order
+  "clear"              => :revise(:clear)
+  "undo"               => :undo
+  "story"              => :story
+  "sketch"             => :sketch
+  "submit" or "check"  => :submit
+  "hint"               => :hint
+  "nudge"              => :nudge(none)
+  "solution"           => :solution
+  "quit" or "exit"     => :quit
+  else                 => none
+}
+
+// The cases' names are the words that the player types.
+type Side = before | after
+
+fn Side.position_by(self, span: Span) -> Size {
+  match self {
+    :before => span.start
+    :after => span.end
+  }
+}
+
+// Returns none for a blank line. `story` is what the player has told so far.
+pub fn parse(line: Str, case: Case, story: [Step]) -> Command? {
+  typed = split(line)
+  words = typed.words
+  match form_of(words) {
+    :blank => none
+    :one_word(command) => command
+    :map => :map(read_boot(words[1], case))
+    :look => :look(read_view(words[1..], case))
+    :erase => :revise(read_erasure(words[1..], case, story))
+    :move => :revise(read_move(words[1..], story))
+    :insert(side) => :revise(read_insertion(side, typed, case, story))
+    :nudge => :nudge(read_person(words[1], case.mystery.people))
+    :new => :open(read_case_id(words[1..], case.id))
+    :sentence => :add(read_sentence(typed, case, story))
   }
 }
 
@@ -78,24 +110,32 @@ fn read_sentence(typed: Typed, case: Case, story: [Step]) -> List<Step> {
   fail Mistake { message: "I didn't follow that. Type \"help\" to see what you can say." }
 }
 
-// Reads "before STEPS SENTENCE" or "after STEPS SENTENCE".
-fn read_insertion(typed: Typed, case: Case, story: [Step]) -> Command {
-  if typed.words is [side, steps, ..] {
-    span = read_span(steps, story)
-    at = if side == "before" { span.start } else { span.end }
-    sentence = typed.without_first(2)
-    if not sentence.words.is_empty() and not is_command(sentence, case, story) {
-      return :revise(:insert(read_sentence(sentence, case, story[..at]), at))
+const how_to_erase_or_move = "Say \"erase 2\" or \"move 3-4 before 1\"."
+
+fn read_erasure(words: [Text], case: Case, story: [Step]) -> Change {
+  [word] = words else fail Mistake { message: how_to_erase_or_move }
+  if person_named(word, case.mystery.people) is some(walker) { return :erase_walker(walker) }
+  :erase(read_span(word, story))
+}
+
+fn read_move(words: [Text], story: [Step]) -> Change {
+  if words is [steps, word, other] and Side.from_name(word) is some(side) {
+    return :move(read_span(steps, story), side.position_by(read_span(other, story)))
+  }
+
+  fail Mistake { message: how_to_erase_or_move }
+}
+
+// Reads "SIDE STEPS SENTENCE". The sentence is read as if the story stopped where it's put in.
+fn read_insertion(side: Side, typed: Typed, case: Case, story: [Step]) -> Change {
+  if typed.words is [_, steps, ..] {
+    at = side.position_by(read_span(steps, story))
+    if form_of(typed.words[2..]) is :sentence {
+      return :insert(read_sentence(typed.without_first(2), case, story[..at]), at)
     }
   }
 
   fail Mistake { message: "Say \"before 3 Ada walks to Oak\"." }
-}
-
-// A command with a mistake in it is still a command.
-fn is_command(typed: Typed, case: Case, story: [Step]) -> Bool {
-  if typed.words is ["before" | "after", ..] { return true }
-  (read_command(typed, case, story) is not none) catch Mistake(_) { true }
 }
 
 fn read_boot(word: Str, case: Case) -> Boot {
@@ -103,8 +143,8 @@ fn read_boot(word: Str, case: Case) -> Boot {
   wearer?.boot else fail Mistake { message: "Nobody here wears size \"{word}\"." }
 }
 
-fn read_view(typed: [Text], case: Case) -> List<Place> {
-  names = typed.filter(word => word is not "at" | "to")
+fn read_view(words: [Text], case: Case) -> List<Place> {
+  names = words.filter(word => word is not "at" | "to")
   if names.size is not 1 | 2 {
     fail Mistake { message: "Look at one place, or name the two ends of a stretch." }
   }
@@ -124,17 +164,17 @@ fn read_span(word: Str, story: [Step]) -> Span {
 }
 
 // With no number, it's the next case, and after the last comes the first.
-fn read_case_id(typed: [Text], current: CaseId) -> CaseId {
+fn read_case_id(words: [Text], current: CaseId) -> CaseId {
   // No word is ignored.
   claim if succeeds {
-    every word in typed {
+    every word in words {
       Level.from_name(word) == result.level or word.to_int() == Int(result.number)
     }
   }
 
   var level: Level? = none, number: u32? = none
-  for at, word in typed {
-    invariant every done in typed[..at] {
+  for at, word in words {
+    invariant every done in words[..at] {
       (level is some(named) and Level.from_name(done) == named)
         or (number is some(named) and done.to_int() == Int(named))
     }
