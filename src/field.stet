@@ -85,10 +85,12 @@ pub spec fn Field.has_crossing(self, one: Line, other: Line) -> Bool {
 
 // There's a junction wherever two tracks meet and nowhere else, and no two tracks meet twice.
 pub spec fn Field.lists_its_junctions(self) -> Bool {
-  are_real(@junctions, @tracks) and are_complete(@junctions, @tracks) and are_untangled(@junctions)
+  are_where_tracks_meet(@junctions, @tracks)
+    and are_complete(@junctions, @tracks)
+    and are_untangled(@junctions)
 }
 
-spec fn are_real(junctions: [Junction], tracks: [Track]) -> Bool {
+spec fn are_where_tracks_meet(junctions: [Junction], tracks: [Track]) -> Bool {
   every junction in junctions {
     meet_at(tracks, junction.level, junction.upright, junction.cell)
   }
@@ -159,8 +161,8 @@ pub fn lay_out(lines: [Line], edit rng: Rng) -> Field? {
 }
 
 fn Field.add(edit self, track: Track) {
-  proved require are_real(@junctions, @tracks) and are_complete(@junctions, @tracks)
-  claim are_real(@junctions, @tracks) and are_complete(@junctions, @tracks)
+  proved require are_where_tracks_meet(@junctions, @tracks) and are_complete(@junctions, @tracks)
+  claim are_where_tracks_meet(@junctions, @tracks) and are_complete(@junctions, @tracks)
   claim @tracks == old @tracks + [track]
 
   @junctions.extend(junctions_along(track, @tracks))

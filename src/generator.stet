@@ -5,7 +5,7 @@ import ./judge { accepts, fits }
 import ./mystery { Clue, Mystery }
 import ./night { Night, Plot, invent }
 import ./snow { Crossing, is_trodden_later, one_is_trodden_later }
-import ./solver { Ending, are_all, are_real, endings, endings_within }
+import ./solver { Ending, are_all, are_accepted, endings, endings_within }
 import ./story { Line, Step, ends_at, lines_walked, whereabouts }
 import ./village { Place }
 
@@ -84,7 +84,7 @@ pub spec fn needs_backward_step(mystery: Mystery) -> Bool {
 pub spec fn needs_crossings(mystery: Mystery) -> Bool {
   any one: Ending {
     any other: Ending {
-      one.place != other.place and are_real([one, other], mystery.without_crossings(), [])
+      one.place != other.place and are_accepted([one, other], mystery.without_crossings(), [])
     }
   }
 }
@@ -214,7 +214,7 @@ fn is_intriguing(mystery: Mystery) -> Bool {
 
   found = endings_within(mystery.without_crossings(), max_states) else return false
   prove if found.size > 1 {
-    are_real([found[0], found[1]], mystery.without_crossings(), [])
+    are_accepted([found[0], found[1]], mystery.without_crossings(), [])
   }
 
   found.size > 1

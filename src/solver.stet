@@ -21,7 +21,7 @@ pub data Ending { place: Place, story: List<Step> }
 
 // Each of these is an accepted story that starts with `opening`, and where it leaves the missing
 // walker.
-pub spec fn are_real(found: [Ending], mystery: Mystery, opening: [Step]) -> Bool {
+pub spec fn are_accepted(found: [Ending], mystery: Mystery, opening: [Step]) -> Bool {
   every ending in found {
     opening.is_prefix_of(ending.story)
       and fits(mystery, ending.story)
@@ -47,7 +47,7 @@ pub spec fn takes_at_least(mystery: Mystery, opening: [Step], size: Int) -> Bool
 
 // Every ending that an accepted story can have, if it starts with `opening`. The shortest is first.
 pub fn endings(mystery: Mystery, opening: [Step] = []) -> List<Ending> {
-  claim are_real(result, mystery, opening) and are_all(result, mystery, opening)
+  claim are_accepted(result, mystery, opening) and are_all(result, mystery, opening)
   claim result.all_distinct(ending => ending.place)
   claim if result.size > 0 { takes_at_least(mystery, opening, result[0].story.size) }
 
@@ -56,7 +56,10 @@ pub fn endings(mystery: Mystery, opening: [Step] = []) -> List<Ending> {
 
 // Gives up, and returns none, if finding every ending takes more than this many states.
 pub fn endings_within(mystery: Mystery, max_states: Int) -> List<Ending>? {
-  claim if result is some(found) { are_real(found, mystery, []) and are_all(found, mystery, []) }
+  claim if result is some(found) {
+    are_accepted(found, mystery, []) and are_all(found, mystery, [])
+  }
+
   claim if result is some(found) { found.all_distinct(ending => ending.place) }
 
   search(mystery, [], max_states)
@@ -64,7 +67,7 @@ pub fn endings_within(mystery: Mystery, max_states: Int) -> List<Ending>? {
 
 fn search(mystery: Mystery, opening: [Step], max_states: Int?) -> List<Ending>? {
   claim if result is some(found) {
-    are_real(found, mystery, opening) and are_all(found, mystery, opening)
+    are_accepted(found, mystery, opening) and are_all(found, mystery, opening)
   }
 
   claim if result is some(found) { found.all_distinct(ending => ending.place) }

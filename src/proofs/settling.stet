@@ -121,7 +121,7 @@ proof fn finishes_are_endings(rules: Rules, mystery: Mystery, opening: [Step], f
   require rules.encodes(mystery),
     rules.are_reached(found, opening),
     rules.misses_none(found, opening)
-  claim are_real(found, mystery, opening) and are_all(found, mystery, opening)
+  claim are_accepted(found, mystery, opening) and are_all(found, mystery, opening)
   claim if found.size > 0 { takes_at_least(mystery, opening, found[0].story.size) }
 
   prove every ending in found {
