@@ -76,6 +76,9 @@ pub fn put_in_order(story: [Step], crossings: [Crossing]) -> Outcome {
 }
 
 // Tries the shortest lists of crossings first, and of those, the ones that start earliest.
+//
+// Each crossing doubles the number of lists, and only the generator keeps that small: no level has
+// more than nine crossings (Level.most_crossings), which make 512 lists.
 fn fewest_clashing(story: [Step], crossings: [Crossing]) -> List<Crossing> {
   var orders = List<List<Step>>()
   for chosen in sublists(crossings).sorted_by(sublist => sublist.size) {

@@ -1,4 +1,5 @@
 import random { Rng }
+import ./generator { Level }
 import ./samples { ada, any_of, backs, bram, elopement, elopement_snow, walks }
 import ./snow { leaves_crossing }
 import ./story { lines_walked, whereabouts }
@@ -35,6 +36,9 @@ test "crossings that go round in a ring are all listed, unless fewer clash" {
   shortcut = Crossing { top: lines[3], under: lines[1] }
   expect put_in_order(story, ring + [shortcut]) == :clashing([ring[1], ring[2], shortcut])
 }
+
+// With more, `fewest_clashing` would have too many lists to try.
+expect Level.all.all(level => level.most_crossings <= 9)
 
 // Those of these positions that hold their walker's first step.
 fn first_of_each(story: [Step], left: [Int]) -> List<Int> {

@@ -3,12 +3,15 @@ import unicode/wrapping
 import ./mystery { Clue }
 import ./snow { Stretch }
 
-const page_width = 78.0
+// Routes and rows of a table may fill the terminal, since they're easier to follow unbroken.
 const terminal_width = 80
+
+// Prose can be broken at any space, so it keeps a margin of two columns on the right.
+const paragraph_width = terminal_width - 2
 
 // Wraps the text, with `lead` before its first line and as much space before the others.
 pub fn paragraph(text: Str, lead: Str = "") -> Text {
-  lines = wrapping.at_spaces(text, page_width - F64(lead.size), part => F64(part.char_count()))
+  lines = wrapping.at_spaces(text, F64(paragraph_width - lead.size), part => F64(part.char_count()))
   lead + lines.join("\n" + " ".repeat(lead.size))
 }
 
