@@ -90,7 +90,9 @@ test "the story in README.md solves case 11" with scenarios {
     submit
     """
   scenarios.run(main, autostart: false, () => {
-    expect run_command("--case 11", input: input).stdout.contains("SOLVED.")
+    stdout = run_command("--case 11", input: input).stdout
+    expect stdout.starts_with("{opening_of(11)}\n\n{finns_way_out}\n\n")
+    expect stdout.ends_with("\n\n{finn_is_found}\n\n")
   })
 }
 
@@ -225,6 +227,12 @@ test "each stretch that's named is one step, wherever the walker is" with scenar
     ("Bram walks X→Gate", "  6. Bram walks from X to the Gate."),
     ("clear", "Your story is empty."),
     ("Finn walks Hall→Gate→X", finns_way_out),
+  ])
+}
+
+test "a sentence sets out from where its walker was last carried" with scenarios {
+  expect_dialog(easy(11), ediths_route, [
+    ("Finn walks to Gate", "  6. Finn walks from the Forge to the Gate."),
   ])
 }
 
