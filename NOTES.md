@@ -21,8 +21,8 @@ The game's `rules` and `help` pages (src/guide.stet) give the rules of the snow 
 
 ### Cases
 - Easy cases have 3 people and 6 to 8 stretches, medium ones 4 and 9 to 11, and hard ones 4 and 12 to 14. A hard one can take a few seconds to make.
-- Evidence is true facts beside the tracks, such as a dropped mitten or someone seen at a window. The first clue is always that the missing walker isn't at home, and there's at least one more.
-- Someone may step backward while carrying, and that deepens the prints.
+- Evidence is true facts beside the tracks, such as a dropped mitten or someone seen at a window. The first clue is always that the missing walker isn't at home, and there's at least one more, each of which is needed to settle the ending.
+- In every case, everyone leaves home and someone is carried. A carrier may step backward, and that deepens the prints too.
 - Case numbers run from 0 to 4294967295, and `new` alone opens the next. `new` asks nothing first, and is refused if it has two numbers or two levels, even two that are the same.
 - When `undo` returns to an earlier case, it prints that case's opening and its story. It goes back through every `new` that wasn't refused, even one that reopened the same case.
 
@@ -30,7 +30,7 @@ The game's `rules` and `help` pages (src/guide.stet) give the rules of the snow 
 - Any step can be written down, even an impossible one, so that routes can be told first and ordered later. A refused sentence adds no step.
 - Any start of a name will do for it, except "in" and "for".
 - A route may name the place that it starts from, and that tells no step. So if Finn is already at the Gate, "Finn walks to the Gate and back to the Hall" doesn't turn around, and is one backward step.
-- Besides the turns of rule 10, a sentence is refused if it goes back after a forward route, as in "walks to X, back to the Oak", or ends with "back". If it also has a word that names nobody or no place, the reply is about that word.
+- Besides the turns of rule 10, a sentence is refused if it ends with "back", or goes back after a forward route, as in "walks to X, back to the Oak". But "backward" after each step, as in "walks to X backward, to the Oak backward", is no turn. If a turn also has a word that names nobody or no place, the reply is about that word.
 - Where all of a sentence's places come in pairs joined by an arrow, each pair is one step, in the order typed, wherever the walker is, and a pair that names one place twice is refused. Forward, the step goes from the first place to the second. Backward, it goes from toe to heel of the snow's stretch between them, or from the first to the second if there's none. Any other sentence with an arrow, such as one with "Hall→Gate→X", "Hall, Gate→X" or "→Gate→X", is a route if it goes forward, and is refused if it goes backward.
 
 ### Revising the story
