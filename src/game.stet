@@ -115,6 +115,7 @@ fn Inquiry.order(edit self) -> Text {
 
   story = @notebook.steps
   proof ordering.working_is_enough(@case.mystery, story)
+  if story.is_empty() { return @story() }
   if story.size > max_steps { return report.too_long_to_order }
 
   outcome = put_in_order(story, survey.listed_crossings(@case.mystery.snow))

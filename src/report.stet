@@ -152,8 +152,8 @@ pub fn on_ordering(story: [Step], outcome: Outcome, people: [Person]) -> Text {
   proved require if outcome is :clashing(crossings) { is_clash(story, crossings) }
 
   match outcome {
-    :ordered(order) if order == story and not story.is_empty() => "Your story is already in order."
-    :ordered(order) => listing(order, people)
+    :ordered(order) if order == story => "Your story is already in order."
+    :ordered(order) => tell_all(order, people)
     :stuck(positions) => on_getting_stuck(story, positions)
     :clashing(crossings) => on_clash(story, crossings)
   }
